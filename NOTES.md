@@ -1,0 +1,15 @@
+# Notes
+
+## Open questions about the spec
+- **Do the totals equal cost, or cost minus salvage?** The spec's first sentence says cost, and its rules say cost minus salvage. We follow the rules. The two agree when there's no salvage.
+- **Which basis does the forty percent test use?** We use cost minus salvage, which is the only basis that the spec names. US tax rules ignore salvage, so for those, pass a salvage of 0.
+- **Which methods are there?** The spec names none. We offer straight line, and 150% and 200% declining balance, which switch to straight line once that gives more.
+- **Does declining balance take its rate of the book value, or of what's left of the basis?** We take it of the book value, salvage included, as accounting textbooks do, and stop at the salvage value. So a machine with a high salvage value ends with years of 0.
+
+## Rules that must always hold
+1. A machine's yearly amounts add up exactly to its cost minus its salvage value.
+2. No year's amount is negative.
+3. Accumulated depreciation never exceeds cost minus salvage.
+4. A year's machines all get the mid-quarter convention when more than forty percent of that year's basis was placed in service in its last quarter. Otherwise they all get the half-year convention.
+5. Every machine gets a schedule, which starts in the year it was placed in service and ends when its recovery period does.
+6. Every year but the last gets its method's amount, rounded to the cent, and the last gets whatever remains.
