@@ -2,6 +2,8 @@
 
 pub module
 
+import maps
+
 must be proved
 must only panic explicitly
 
@@ -70,4 +72,34 @@ pub fn Machine.basis(self) -> Cents {
   claim result == @cost - @salvage
 
   @cost - @salvage
+}
+
+pub type Convention = half_year | mid_quarter
+
+// Chooses the convention for the machines that were placed in service in `year`. It's only right if
+// `machines` has all of them. Those of other years make no difference.
+pub fn convention_for(machines: Map<Text, Machine>, year: Int) -> Convention {
+  claim (result is :mid_quarter) == is_back_loaded(machines, year)
+
+  total = maps.sum(machines, machine => if machine.year == year { machine.basis() } else { 0 })
+  last_quarter = maps.sum(machines, machine => {
+    if machine.year == year and machine.quarter == 4 { machine.basis() } else { 0 }
+  })
+
+  // Forty percent is two fifths. Dividing would lose the cent that can decide a close case.
+  if 5 * last_quarter > 2 * total { :mid_quarter } else { :half_year }
+}
+
+// Whether more than forty percent of a year's basis was placed in service in its last quarter.
+pub spec fn is_back_loaded(machines: Map<Text, Machine>, year: Int) -> Bool {
+  100 * basis_placed(machines, year, from_quarter: 4)
+    > 40 * basis_placed(machines, year, from_quarter: 1)
+}
+
+// The basis that was placed in service from the start of a quarter to the end of its year.
+spec fn basis_placed(machines: Map<Text, Machine>, year: Int, from_quarter: Int) -> Int {
+  maps.sum(machines, machine => {
+    is_counted = machine.year == year and machine.quarter >= from_quarter
+    if is_counted { machine.cost - machine.salvage } else { 0 }
+  })
 }

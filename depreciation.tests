@@ -26,3 +26,40 @@ test "impossible figures are refused, each with its reason" {
 }
 
 expect "{InvalidMachine.salvage_above_cost}" == "the salvage value is more than the cost"
+
+fn fleet(machines: [Machine]) -> Map<Text, Machine> {
+  var by_name = Map<Text, Machine>()
+  for index, each_one in machines { by_name["machine {index}"] = each_one }
+  by_name
+}
+
+test "exactly forty percent is half-year, and a cent more is mid-quarter" {
+  early = machine(cost: 60_000_00, quarter: each(1, 2, 3))
+  expect convention_for(fleet([early, machine(cost: 40_000_00, quarter: 4)]), 2026) == :half_year
+  expect convention_for(fleet([early, machine(cost: 40_000_01, quarter: 4)]), 2026) == :mid_quarter
+}
+
+test "the forty percent is of basis, and not of cost" {
+  late = machine(cost: 900, salvage: 500, quarter: 4)
+  expect convention_for(fleet([machine(cost: 600), late]), 2026) == :half_year
+  expect convention_for(fleet([machine(cost: 600, salvage: 1), late]), 2026) == :mid_quarter
+}
+
+test "each year is judged by its own machines" {
+  machines = fleet([machine(cost: 1, year: 2025, quarter: 4), machine(cost: 1000, year: 2026)])
+  expect convention_for(machines, 2025) == :mid_quarter
+  expect convention_for(machines, 2026) == :half_year
+}
+
+test "a year with no basis is half-year" {
+  expect convention_for(fleet([]), 2026) == :half_year
+  expect convention_for(fleet([machine(cost: 5, salvage: 5, quarter: 4)]), 2026) == :half_year
+}
+
+test "a cent still decides when the totals are too large for an Int" {
+  early = machine(cost: Int.max_value())
+  late = machine(cost: Int.max_value(), quarter: 4)
+  tied = [early, early, early, late, late]
+  expect convention_for(fleet(tied), 2026) == :half_year
+  expect convention_for(fleet(tied + [machine(cost: 1, quarter: 4)]), 2026) == :mid_quarter
+}
