@@ -103,3 +103,55 @@ spec fn basis_placed(machines: Map<Text, Machine>, year: Int, from_quarter: Int)
     if is_counted { machine.cost - machine.salvage } else { 0 }
   })
 }
+
+// `amounts` has each year's depreciation, by year, with the earliest first. A recovery period
+// starts partway through a year, so there's one more amount than it has years.
+pub type Schedule {
+  pub readonly machine: Machine,
+  pub readonly convention: Convention,
+  pub readonly amounts: Map<Int, Int>,
+}
+  claim maps.sum(@amounts, amount => amount) == @machine.cost - @machine.salvage
+  claim every _, amount in @amounts { amount >= 0 }
+  claim every year: Int {
+    @amounts.has(year) == (@machine.year <= year <= @machine.year + @machine.recovery_years)
+  }
+
+// Works out a machine's schedule. It's private so that no caller picks a convention.
+fn Schedule.new(machine: Machine, convention: Convention) -> Schedule {
+  claim result.machine == machine and result.convention == convention
+
+  final_year = machine.year + machine.recovery_years
+  var amounts = Map<Int, Int>(), remaining = machine.basis()
+  for year in machine.year..final_year {
+    invariant remaining >= 0 and maps.sum(amounts, amount => amount) + remaining == machine.basis()
+    invariant every other: Int { amounts.has(other) == (machine.year <= other < year) }
+
+    eighths = if year == machine.year { first_year_eighths(convention, machine.quarter) } else { 8 }
+
+    // Rounding up year after year can use up a small basis early.
+    amount = min(share(machine.basis(), eighths, 8 * machine.recovery_years), remaining)
+    amounts[year] = amount
+    remaining -= amount
+  }
+
+  amounts[final_year] = remaining
+  Schedule { machine, convention, amounts }
+}
+
+// How much of its first year a machine counts as in service: from the middle of the year, or from
+// the middle of its quarter. Time is counted in eighths of a year, which makes both whole numbers.
+table first_year_eighths(convention: Convention, quarter: Quarter) -> Int {
+  :half_year   | _ => 4
+  :mid_quarter | 1 => 7
+  :mid_quarter | 2 => 5
+  :mid_quarter | 3 => 3
+  :mid_quarter | 4 => 1
+}
+
+// Takes `part / whole` of an amount, to the nearest cent. Half a cent rounds up.
+fn share(amount: Cents, part: Int, whole: Int) -> Cents {
+  require 0 <= part <= whole and whole >= 1
+
+  amount.mul_div(part, whole, :half_up) else never
+}

@@ -63,3 +63,38 @@ test "a cent still decides when the totals are too large for an Int" {
   expect convention_for(fleet(tied), 2026) == :half_year
   expect convention_for(fleet(tied + [machine(cost: 1, quarter: 4)]), 2026) == :mid_quarter
 }
+
+fn amounts_of(machine: Machine, convention: Convention) -> List<Int> {
+  Schedule.new(machine, convention).amounts.values()
+}
+
+test "half-year gives half a year to the first year and the last, whatever the quarter" {
+  schedule =
+    Schedule.new(machine(cost: 12_000_00, salvage: 2_000_00, quarter: each(1..=4)), :half_year)
+  expect schedule.amounts.keys() == [2026, 2027, 2028, 2029, 2030, 2031]
+  expect schedule.amounts.values() == [1_000_00, 2_000_00, 2_000_00, 2_000_00, 2_000_00, 1_000_00]
+}
+
+test "mid-quarter counts from the middle of the machine's quarter" {
+  expect amounts_of(machine(cost: 1600, recovery_years: 2, quarter: 1), :mid_quarter)
+    == [700, 800, 100]
+  expect amounts_of(machine(cost: 1600, recovery_years: 2, quarter: 2), :mid_quarter)
+    == [500, 800, 300]
+  expect amounts_of(machine(cost: 1600, recovery_years: 2, quarter: 3), :mid_quarter)
+    == [300, 800, 500]
+  expect amounts_of(machine(cost: 1600, recovery_years: 2, quarter: 4), :mid_quarter)
+    == [100, 800, 700]
+}
+
+test "the final year absorbs the rounding" {
+  expect amounts_of(machine(cost: 98, recovery_years: 3), :half_year) == [16, 33, 33, 16]
+  expect amounts_of(machine(cost: 97, recovery_years: 3), :half_year) == [16, 32, 32, 17]
+}
+
+test "half a cent rounds up" {
+  expect amounts_of(machine(cost: 5, recovery_years: 1), :half_year) == [3, 2]
+}
+
+test "rounding up stops when the basis is used up" {
+  expect amounts_of(machine(cost: 3), :half_year) == [0, 1, 1, 1, 0, 0]
+}
