@@ -117,6 +117,34 @@ pub type Schedule {
     @amounts.has(year) == (@machine.year <= year <= @machine.year + @machine.recovery_years)
   }
 
+// Returns each machine's schedule under the machine's own name, in the order given. The machines
+// may be of several years, but those of one year decide its convention together, so pass all of
+// them.
+pub fn schedules(machines: Map<Text, Machine>) -> Map<Text, Schedule> {
+  claim every name: Text { result.has(name) == machines.has(name) }
+  claim every name, schedule in result { machines.get(name) == schedule.machine }
+  claim every _, schedule in result {
+    (schedule.convention is :mid_quarter) == is_back_loaded(machines, schedule.machine.year)
+  }
+
+  var conventions = Map<Int, Convention>(), by_name = Map<Text, Schedule>()
+  for name, machine in machines {
+    invariant every known_year, known in conventions {
+      (known is :mid_quarter) == is_back_loaded(machines, known_year)
+    }
+
+    invariant every _, schedule in by_name {
+      conventions.get(schedule.machine.year) == schedule.convention
+    }
+
+    year = machine.year
+    convention = conventions.get_or_insert_by(year, () => convention_for(machines, year))
+    by_name[name] = Schedule.new(machine, convention)
+  }
+
+  by_name
+}
+
 // Works out a machine's schedule. It's private so that no caller picks a convention.
 fn Schedule.new(machine: Machine, convention: Convention) -> Schedule {
   claim result.machine == machine and result.convention == convention

@@ -98,3 +98,20 @@ test "half a cent rounds up" {
 test "rounding up stops when the basis is used up" {
   expect amounts_of(machine(cost: 3), :half_year) == [0, 1, 1, 1, 0, 0]
 }
+
+test "a late purchase puts all of its year's machines on mid-quarter, and no other year's" {
+  books = schedules(Map.of_pairs([
+    ("tractor", machine(cost: 1600, recovery_years: 2, year: 2026, quarter: 1)),
+    ("mower", machine(cost: 1600, recovery_years: 2, year: 2025, quarter: 1)),
+    ("baler", machine(cost: 1600, recovery_years: 2, year: 2026, quarter: 4)),
+  ]))
+
+  expect books.keys() == ["tractor", "mower", "baler"]
+  expect books["tractor"].convention == :mid_quarter
+  expect books["tractor"].amounts == Map.of_pairs([(2026, 700), (2027, 800), (2028, 100)])
+  expect books["baler"].amounts == Map.of_pairs([(2026, 100), (2027, 800), (2028, 700)])
+  expect books["mower"].convention == :half_year
+  expect books["mower"].amounts == Map.of_pairs([(2025, 400), (2026, 800), (2027, 400)])
+}
+
+expect schedules(fleet([])).is_empty()
