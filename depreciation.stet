@@ -155,16 +155,38 @@ fn Schedule.new(machine: Machine, convention: Convention) -> Schedule {
     invariant remaining >= 0 and maps.sum(amounts, amount => amount) + remaining == machine.basis()
     invariant every other: Int { amounts.has(other) == (machine.year <= other < year) }
 
-    eighths = if year == machine.year { first_year_eighths(convention, machine.quarter) } else { 8 }
-
-    // Rounding up year after year can use up a small basis early.
-    amount = min(share(machine.basis(), eighths, 8 * machine.recovery_years), remaining)
+    // Rounding up can use up a small basis early, and a declining rate can pass the salvage value.
+    amount = min(method_amount(machine, convention, year, remaining), remaining)
     amounts[year] = amount
     remaining -= amount
   }
 
   amounts[final_year] = remaining
   Schedule { machine, convention, amounts }
+}
+
+// What the machine's method gives for a year before the final one, when `remaining` of its basis
+// hasn't been depreciated yet.
+fn method_amount(machine: Machine, convention: Convention, year: Int, remaining: Cents) -> Cents {
+  require machine.year <= year < machine.year + machine.recovery_years
+  require remaining <= machine.basis()
+
+  // These are all in eighths of a year.
+  period = 8 * machine.recovery_years
+  first = first_year_eighths(convention, machine.quarter)
+  in_service = if year == machine.year { first } else { 8 }
+  elapsed = if year == machine.year { 0 } else { first + 8 * (year - machine.year - 1) }
+
+  percent = match machine.method {
+    :straight_line => return share(machine.basis(), in_service, period)
+    :declining_150 => 150
+    :declining_200 => 200
+  }
+
+  // A one-year period can have a rate of over 100%, which takes the whole book value.
+  book_value = machine.salvage + remaining
+  declining = share(book_value, min(percent * in_service, 100 * period), 100 * period)
+  max(declining, share(remaining, in_service, period - elapsed))
 }
 
 // How much of its first year a machine counts as in service: from the middle of the year, or from

@@ -115,3 +115,44 @@ test "a late purchase puts all of its year's machines on mid-quarter, and no oth
 }
 
 expect schedules(fleet([])).is_empty()
+
+// At a cost of $100.00, each amount in cents reads as a percentage in IRS Publication 946.
+fn percentages(
+  method: Method,
+  recovery_years: Int,
+  convention: Convention,
+  quarter: Int = 1,
+) -> List<Int> {
+  amounts_of(machine(100_00, 0, recovery_years, method, 2026, quarter), convention)
+}
+
+test "half-year declining balance gives the tax tables' percentages" {
+  expect percentages(:declining_200, 3, :half_year) == [33_33, 44_45, 14_81, 7_41]
+  expect percentages(:declining_200, 5, :half_year) == [20_00, 32_00, 19_20, 11_52, 11_52, 5_76]
+  expect percentages(:declining_200, 7, :half_year)
+    == [14_29, 24_49, 17_49, 12_49, 8_93, 8_92, 8_93, 4_46]
+  expect percentages(:declining_150, 5, :half_year) == [15_00, 25_50, 17_85, 16_66, 16_66, 8_33]
+  expect percentages(:declining_150, 7, :half_year)
+    == [10_71, 19_13, 15_03, 12_25, 12_25, 12_25, 12_25, 6_13]
+}
+
+test "mid-quarter declining balance gives the tax tables' percentages" {
+  expect percentages(:declining_200, 5, :mid_quarter, 1)
+    == [35_00, 26_00, 15_60, 11_01, 11_01, 1_38]
+  expect percentages(:declining_200, 5, :mid_quarter, 2)
+    == [25_00, 30_00, 18_00, 11_37, 11_37, 4_26]
+  expect percentages(:declining_200, 5, :mid_quarter, 3)
+    == [15_00, 34_00, 20_40, 12_24, 11_30, 7_06]
+  expect percentages(:declining_200, 5, :mid_quarter, 4) == [5_00, 38_00, 22_80, 13_68, 10_94, 9_58]
+}
+
+test "declining balance is taken of the book value, and stops at the salvage value" {
+  tractor = machine(cost: 10_000, salvage: 4000, method: :declining_200)
+  expect amounts_of(tractor, :half_year) == [2000, 3200, 800, 0, 0, 0]
+}
+
+test "a rate of over 100% takes just the basis, even of the largest cost" {
+  most = Int.max_value()
+  costly = machine(cost: most, salvage: 1, recovery_years: 1, method: :declining_200)
+  expect amounts_of(costly, :mid_quarter) == [most - 1, 0]
+}
