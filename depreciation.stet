@@ -145,6 +145,27 @@ pub fn schedules(machines: Map<Text, Machine>) -> Map<Text, Schedule> {
   by_name
 }
 
+// The depreciation for one year, which is 0 for a year outside the schedule.
+pub fn Schedule.amount_in(self, year: Int) -> Cents {
+  claim result == if @amounts.has(year) { @amounts[year] } else { 0 }
+
+  @amounts.get(year) else 0
+}
+
+// The depreciation accumulated by the end of a year.
+pub fn Schedule.accumulated_through(self, year: Int) -> Cents {
+  claim result
+    == @amounts.entry_list().sum(entry => if entry.key <= year { entry.value } else { 0 })
+  claim result <= @machine.cost - @machine.salvage
+
+  var total = 0
+  for booked_in, amount in @amounts {
+    if booked_in <= year { total += amount }
+  }
+
+  total
+}
+
 // Works out a machine's schedule. It's private so that no caller picks a convention.
 fn Schedule.new(machine: Machine, convention: Convention) -> Schedule {
   claim result.machine == machine and result.convention == convention

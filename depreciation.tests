@@ -156,3 +156,11 @@ test "a rate of over 100% takes just the basis, even of the largest cost" {
   costly = machine(cost: most, salvage: 1, recovery_years: 1, method: :declining_200)
   expect amounts_of(costly, :mid_quarter) == [most - 1, 0]
 }
+
+test "depreciation is 0 outside the schedule, and accumulates up to the basis" {
+  schedule = Schedule.new(machine(cost: 1700, salvage: 100, recovery_years: 2), :half_year)
+  years = [Int.min_value(), 2025, 2026, 2027, 2028, 2029, Int.max_value()]
+  expect years.map(year => schedule.amount_in(year)) == [0, 0, 400, 800, 400, 0, 0]
+  expect years.map(year => schedule.accumulated_through(year))
+    == [0, 0, 400, 1200, 1600, 1600, 1600]
+}
