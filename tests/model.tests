@@ -1,0 +1,97 @@
+// Compares the package, as its users see it, with a plain model that walks through the recovery
+// period half a month at a time.
+import depreciation { Cents, Convention, Machine, Method, Quarter }
+
+// There are few years so that machines often share one, and short periods keep the model quick.
+type NearYear = Int where 2025 <= it <= 2027
+type Period = Int where 1 <= it <= 40
+
+data Purchase {
+  basis: Cents,
+  salvage: Cents,
+  period: Period,
+  method: Method,
+  year: NearYear,
+  quarter: Quarter,
+} where salvage <= Int.max_value() - basis
+
+fn model_convention(purchases: [Purchase], year: Int) -> Convention {
+  var early: i128 = 0, late: i128 = 0
+  for purchase in purchases {
+    if purchase.year != year { continue }
+    if purchase.quarter == 4 { late += purchase.basis } else { early += purchase.basis }
+  }
+
+  if 60 * late > 40 * early { :mid_quarter } else { :half_year }
+}
+
+fn nearest(numerator: i128, denominator: i128) -> i128 {
+  (2 * numerator + denominator) / (2 * denominator)
+}
+
+fn model_amounts(purchase: Purchase, convention: Convention) -> List<(Int, i128)> {
+  start = if convention is :half_year { 12 } else { 6 * purchase.quarter - 3 }
+  var half_months = Map<Int, Int>()
+  for tick in start..start + 24 * purchase.period {
+    half_months.increment(purchase.year + tick / 24)
+  }
+
+  life = i128(24 * purchase.period)
+  var amounts = List<(Int, i128)>(), left = i128(purchase.basis), life_left = life
+  for year, count in half_months {
+    used = i128(count)
+    book_value = left + purchase.salvage
+    even = nearest(left * used, life_left)
+    wanted = match purchase.method {
+      :straight_line => nearest(i128(purchase.basis) * used, life)
+      :declining_150 => max(even, nearest(3 * book_value * used, 2 * life))
+      :declining_200 => max(even, nearest(2 * book_value * used, life))
+    }
+
+    amount = if used == life_left or wanted > left { left } else { wanted }
+    amounts.push((year, amount))
+    left -= amount
+    life_left -= used
+  }
+
+  amounts
+}
+
+fn expect_agreement(purchases: [Purchase]) {
+  var machines = Map<Text, Machine>()
+  for index, Purchase { basis, salvage, period, method, year, quarter } in purchases {
+    machines["{index}"] = Machine.new(basis + salvage, salvage, period, method, year, quarter)
+  }
+
+  schedules = depreciation.schedules(machines)
+  expect schedules.keys() == machines.keys()
+  for index, purchase in purchases {
+    schedule = schedules["{index}"]
+    convention = model_convention(purchases, purchase.year)
+    expect schedule.convention == convention
+    expect schedule.amounts.map((year, amount) => (year, i128(amount)))
+      == model_amounts(purchase, convention)
+  }
+}
+
+test "any fleet's schedules agree with the model" (purchases: List<Purchase>) {
+  expect_agreement(purchases)
+}
+
+test "a basis of a few cents agrees with the model, under both conventions" {
+  method = each(Method.all)
+  quarter = each(1..=4)
+
+  // This other purchase outweighs the one that's being tried, and so decides the convention.
+  decider = Purchase { basis: 1000, salvage: 0, period: 1, method, year: 2026, quarter: each(1, 4) }
+  for period in 1..=10 {
+    for basis in 0..=30 {
+      for salvage in [0, 7] {
+        expect_agreement([
+          decider,
+          Purchase { basis, salvage, period, method, year: 2026, quarter },
+        ])
+      }
+    }
+  }
+}
