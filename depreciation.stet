@@ -116,6 +116,22 @@ pub type Schedule {
   claim every year: Int {
     @amounts.has(year) == (@machine.year <= year <= @machine.year + @machine.recovery_years)
   }
+  // The convention isn't only a label: it decides how much the first year gets.
+  claim @amounts.get(@machine.year) == first_year_amount(@machine, @convention)
+
+// A full year's depreciation for the half months that the convention allows, to the nearest cent.
+spec fn first_year_amount(machine: Machine, convention: Convention) -> Int {
+  basis = machine.cost - machine.salvage
+  half_months = if convention is :half_year { 12 } else { 3 + 6 * (4 - machine.quarter) }
+  doubled = match machine.method {
+    :straight_line => 2 * basis
+    :declining_150 => 3 * machine.cost
+    :declining_200 => 4 * machine.cost
+  }
+
+  divisor = 2 * 24 * machine.recovery_years
+  min((doubled * half_months + divisor / 2) / divisor, basis)
+}
 
 // Returns each machine's schedule under the machine's own name, in the order given. The machines
 // may be of several years, but those of one year decide its convention together, so pass all of
@@ -175,6 +191,11 @@ fn Schedule.new(machine: Machine, convention: Convention) -> Schedule {
   for year in machine.year..final_year {
     invariant remaining >= 0 and maps.sum(amounts, amount => amount) + remaining == machine.basis()
     invariant every other: Int { amounts.has(other) == (machine.year <= other < year) }
+    invariant if year == machine.year {
+      remaining == machine.basis()
+    } else {
+      amounts.get(machine.year) == first_year_amount(machine, convention)
+    }
 
     // Rounding up can use up a small basis early, and a declining rate can pass the salvage value.
     amount = min(method_amount(machine, convention, year, remaining), remaining)
@@ -191,6 +212,10 @@ fn Schedule.new(machine: Machine, convention: Convention) -> Schedule {
 fn method_amount(machine: Machine, convention: Convention, year: Int, remaining: Cents) -> Cents {
   require machine.year <= year < machine.year + machine.recovery_years
   require remaining <= machine.basis()
+
+  claim if year == machine.year and remaining == machine.basis() {
+    min(result, remaining) == first_year_amount(machine, convention)
+  }
 
   // These are all in eighths of a year.
   period = 8 * machine.recovery_years
