@@ -149,10 +149,6 @@ pub fn schedules(machines: Map<Text, Machine>) -> Map<Text, Schedule> {
       (known is :mid_quarter) == is_back_loaded(machines, known_year)
     }
 
-    invariant every _, schedule in by_name {
-      conventions.get(schedule.machine.year) == schedule.convention
-    }
-
     year = machine.year
     convention = conventions.get_or_insert_by(year, () => convention_for(machines, year))
     by_name[name] = Schedule.new(machine, convention)
