@@ -164,3 +164,12 @@ test "depreciation is 0 outside the schedule, and accumulates up to the basis" {
   expect years.map(year => schedule.accumulated_through(year))
     == [0, 0, 400, 1200, 1600, 1600, 1600]
 }
+
+test "the largest cost adds up over the longest recovery period" {
+  most = Int.max_value()
+  longest = machine(cost: most, recovery_years: 9998, method: each(Method.all), year: 1, quarter: 4)
+  schedule = schedules(fleet([longest]))["machine 0"]
+  expect schedule.amounts.size == 9999
+  expect schedule.amount_in(9999) > 0
+  expect schedule.accumulated_through(9999) == most
+}
