@@ -13,3 +13,12 @@
 4. A year's machines all get the mid-quarter convention when more than forty percent of that year's basis was placed in service in its last quarter. Otherwise they all get the half-year convention.
 5. Every machine gets a schedule, which starts in the year it was placed in service and ends when its recovery period does.
 6. Every year but the last gets its method's amount, rounded to the cent, and the last gets whatever remains.
+
+## Other rules that a user would notice
+- Half a cent rounds up.
+- If rounding up uses up a basis of a few cents early, the later years get 0. Years of 0 stay in the schedule.
+- A year with no basis gets the half-year convention.
+- A machine is refused if its cost or salvage value is negative, its salvage value is above its cost, its quarter isn't 1 to 4, or its recovery period is under a year. Recovery periods are whole years.
+- Every year of a schedule has to be from 1 to 9999, which keeps a mistyped recovery period from filling the memory.
+- Schedules come back in the order that the machines were given, and each one's amounts are in order of year.
+- Every tax year is twelve months long, and machines are kept to the end of their recovery period. There are no short years, disposals or first-year bonuses.
