@@ -146,6 +146,29 @@ test "mid-quarter declining balance gives the tax tables' percentages" {
   expect percentages(:declining_200, 5, :mid_quarter, 4) == [5_00, 38_00, 22_80, 13_68, 10_94, 9_58]
 }
 
+// These figures were worked out separately, in exact fractions.
+test "a fifty-year schedule declines, levels off and ends with a part year" {
+  drains = machine(cost: 100_000_00, recovery_years: 50, method: :declining_150)
+  expect amounts_of(drains, :half_year) == [
+    1500_00, 2955_00, 2866_35, 2780_36, 2696_95, 2616_04, 2537_56, 2461_43, 2387_59, 2315_96,
+    2246_48, 2179_09, 2113_72, 2050_30, 1988_80, 1929_13, 1871_26, 1815_12, 1805_81, 1805_81,
+    1805_81, 1805_81, 1805_81, 1805_81, 1805_81, 1805_81, 1805_81, 1805_81, 1805_81, 1805_81,
+    1805_81, 1805_81, 1805_81, 1805_81, 1805_81, 1805_81, 1805_81, 1805_81, 1805_81, 1805_81,
+    1805_81, 1805_81, 1805_81, 1805_81, 1805_82, 1805_81, 1805_82, 1805_81, 1805_82, 1805_81,
+    902_91,
+  ]
+
+  well = machine(100_000_00, 5_000_00, 50, :declining_200, quarter: 4)
+  expect amounts_of(well, :mid_quarter) == [
+    500_00, 3980_00, 3820_80, 3667_97, 3521_25, 3380_40, 3245_18, 3115_38, 2990_76, 2871_13,
+    2756_29, 2646_03, 2540_19, 2438_58, 2341_04, 2247_40, 2157_50, 2071_20, 1988_36, 1908_82,
+    1832_47, 1759_17, 1688_80, 1621_25, 1556_40, 1494_15, 1434_38, 1377_00, 1321_92, 1269_05,
+    1219_50, 1219_50, 1219_50, 1219_50, 1219_50, 1219_50, 1219_50, 1219_50, 1219_51, 1219_50,
+    1219_51, 1219_50, 1219_51, 1219_50, 1219_51, 1219_50, 1219_51, 1219_50, 1219_51, 1219_50,
+    1067_07,
+  ]
+}
+
 test "declining balance is taken of the book value, and stops at the salvage value" {
   tractor = machine(cost: 10_000, salvage: 4000, method: :declining_200)
   expect amounts_of(tractor, :half_year) == [2000, 3200, 800, 0, 0, 0]

@@ -2,9 +2,9 @@
 // period half a month at a time.
 import depreciation { Cents, Convention, Machine, Method, Quarter }
 
-// There are few years so that machines often share one, and short periods keep the model quick.
+// There are few years so that machines often share one. The periods are all that those years allow.
 type NearYear = Int where 2025 <= it <= 2027
-type Period = Int where 1 <= it <= 40
+type Period = Int where 1 <= it <= 9999 - 2027
 
 data Purchase {
   basis: Cents,
@@ -78,20 +78,60 @@ test "any fleet's schedules agree with the model" (purchases: List<Purchase>) {
   expect_agreement(purchases)
 }
 
+// Tries a purchase beside another that outweighs it, and so decides the convention.
+fn expect_agreement_under(convention: Convention, purchase: Purchase) {
+  quarter = if convention is :half_year { 1 } else { 4 }
+  decider = Purchase { ..purchase, basis: 2 * purchase.basis + 1, period: 1, quarter }
+  expect model_convention([decider, purchase], purchase.year) == convention
+  expect_agreement([decider, purchase])
+}
+
 test "a basis of a few cents agrees with the model, under both conventions" {
   method = each(Method.all)
   quarter = each(1..=4)
-
-  // This other purchase outweighs the one that's being tried, and so decides the convention.
-  decider = Purchase { basis: 1000, salvage: 0, period: 1, method, year: 2026, quarter: each(1, 4) }
+  convention = each(Convention.all)
   for period in 1..=10 {
     for basis in 0..=30 {
       for salvage in [0, 7] {
-        expect_agreement([
-          decider,
-          Purchase { basis, salvage, period, method, year: 2026, quarter },
-        ])
+        expect_agreement_under(convention, Purchase {
+          basis,
+          salvage,
+          period,
+          method,
+          year: 2026,
+          quarter,
+        })
       }
     }
   }
+}
+
+// Generated periods could miss any one length, and a generated basis often runs out early.
+test "every period of up to a century agrees with the model, under both conventions" {
+  method = each(Method.all)
+  quarter = each(1..=4)
+  convention = each(Convention.all)
+  for period in 1..=100 {
+    for salvage in [0, 9_000_00] {
+      expect_agreement_under(convention, Purchase {
+        basis: 187_654_33,
+        salvage,
+        period,
+        method,
+        year: 2026,
+        quarter,
+      })
+    }
+  }
+}
+
+test "a period that ends in the last year agrees with the model, under both conventions" {
+  expect_agreement_under(each(Convention.all), Purchase {
+    basis: 187_654_33,
+    salvage: 9_000_00,
+    period: 9999 - 2027,
+    method: each(Method.all),
+    year: 2027,
+    quarter: 3,
+  })
 }
