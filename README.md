@@ -54,8 +54,8 @@ The half-year convention starts the recovery period in the middle of the year, a
 - A machine's yearly amounts add up exactly to its basis.
 - No year's amount is negative, and accumulated depreciation never exceeds the basis.
 - A machine gets the mid-quarter convention exactly when more than forty percent of its year's basis, among the machines passed in, was placed in service in the last quarter.
-- The first year's amount is the one that the convention and the method call for, to the nearest cent and no more than the basis.
+- Every year but the last gets the amount that the convention and the method call for, to the nearest cent and no more than what's left of the basis. The last gets whatever remains. That holds for every recovery period.
 - Every machine gets its own schedule, with an amount for each year that its recovery period touches and for no other.
 - `Machine.new` accepts exactly the valid figures, and keeps them as given. No cost is large enough to overflow the arithmetic.
 
-How the rest of the basis is divided among the later years is only tested, against a plain model and the percentages of some US tax tables. The order of the results, and which reason a refusal gives, are only tested too.
+The order of the results, and which reason a refusal gives, are only tested.

@@ -4,6 +4,8 @@ pub module
 
 import maps
 
+part proofs/lemmas
+
 must be proved
 must only panic explicitly
 
@@ -118,6 +120,10 @@ pub type Schedule {
   }
   // The convention isn't only a label: it decides how much the first year gets.
   claim @amounts.get(@machine.year) == first_year_amount(@machine, @convention)
+  // Every year but the last gets its method's amount, and the last gets whatever remains.
+  claim every year, amount in @amounts {
+    amount == amount_due(@machine, @convention, year, basis_left(@machine, @convention, year))
+  }
 
 // A full year's depreciation for the half months that the convention allows, to the nearest cent.
 spec fn first_year_amount(machine: Machine, convention: Convention) -> Int {
@@ -131,6 +137,52 @@ spec fn first_year_amount(machine: Machine, convention: Convention) -> Int {
 
   divisor = 2 * 24 * machine.recovery_years
   min((doubled * half_months + divisor / 2) / divisor, basis)
+}
+
+// What a year of the schedule should get, if it begins with `left` of the basis to depreciate.
+spec fn amount_due(machine: Machine, convention: Convention, year: Int, left: Int) -> Int {
+  life = 24 * machine.recovery_years
+  before = half_months_before(machine, convention, year)
+  after = half_months_before(machine, convention, year + 1)
+  if after == life { return left }
+
+  used = after - before
+  book_value = machine.salvage + left
+  even = nearest_cent(left * used, life - before)
+  wanted = match machine.method {
+    :straight_line => nearest_cent((machine.cost - machine.salvage) * used, life)
+    :declining_150 => max(even, nearest_cent(3 * book_value * used, 2 * life))
+    :declining_200 => max(even, nearest_cent(2 * book_value * used, life))
+  }
+
+  min(wanted, left)
+}
+
+// What's left of the basis when a year begins, if each earlier year got what it should.
+spec fn basis_left(machine: Machine, convention: Convention, year: Int) -> Int {
+  decreases max(year - machine.year, 0)
+
+  if year <= machine.year { return machine.cost - machine.salvage }
+
+  left = basis_left(machine, convention, year - 1)
+  left - amount_due(machine, convention, year - 1, left)
+}
+
+// How much of the recovery period has passed when a year begins.
+spec fn half_months_before(machine: Machine, convention: Convention, year: Int) -> Int {
+  start = if convention is :half_year { 12 } else { 6 * machine.quarter - 3 }
+  min(max(24 * (year - machine.year) - start, 0), 24 * machine.recovery_years)
+}
+
+// Half a cent rounds up.
+spec fn nearest_cent(cents: Int, divisor: Int) -> Int {
+  opaque
+
+  require divisor >= 1
+
+  claim 2 * cents - divisor < 2 * divisor * result <= 2 * cents + divisor
+
+  (2 * cents + divisor).floor_div(2 * divisor)
 }
 
 // Returns each machine's schedule under the machine's own name, in the order given. The machines
@@ -187,10 +239,10 @@ fn Schedule.new(machine: Machine, convention: Convention) -> Schedule {
   for year in machine.year..final_year {
     invariant remaining >= 0 and maps.sum(amounts, amount => amount) + remaining == machine.basis()
     invariant every other: Int { amounts.has(other) == (machine.year <= other < year) }
-    invariant if year == machine.year {
-      remaining == machine.basis()
-    } else {
-      amounts.get(machine.year) == first_year_amount(machine, convention)
+    invariant remaining == basis_left(machine, convention, year)
+    invariant every booked_in, booked in amounts {
+      booked
+        == amount_due(machine, convention, booked_in, basis_left(machine, convention, booked_in))
     }
 
     // Rounding up can use up a small basis early, and a declining rate can pass the salvage value.
@@ -200,6 +252,7 @@ fn Schedule.new(machine: Machine, convention: Convention) -> Schedule {
   }
 
   amounts[final_year] = remaining
+  proof first_year_is_due(machine, convention)
   Schedule { machine, convention, amounts }
 }
 
@@ -209,15 +262,18 @@ fn method_amount(machine: Machine, convention: Convention, year: Int, remaining:
   require machine.year <= year < machine.year + machine.recovery_years
   require remaining <= machine.basis()
 
-  claim if year == machine.year and remaining == machine.basis() {
-    min(result, remaining) == first_year_amount(machine, convention)
-  }
+  claim min(result, remaining) == amount_due(machine, convention, year, remaining)
 
   // These are all in eighths of a year.
   period = 8 * machine.recovery_years
   first = first_year_eighths(convention, machine.quarter)
   in_service = if year == machine.year { first } else { 8 }
   elapsed = if year == machine.year { 0 } else { first + 8 * (year - machine.year - 1) }
+
+  spec before = half_months_before(machine, convention, year)
+  prove before == 3 * elapsed
+  prove half_months_before(machine, convention, year + 1) == before + 3 * in_service
+  proof share_in_half_months(machine.basis(), in_service, period)
 
   percent = match machine.method {
     :straight_line => return share(machine.basis(), in_service, period)
@@ -228,6 +284,8 @@ fn method_amount(machine: Machine, convention: Convention, year: Int, remaining:
   // A one-year period can have a rate of over 100%, which takes the whole book value.
   book_value = machine.salvage + remaining
   declining = share(book_value, min(percent * in_service, 100 * period), 100 * period)
+  proof rate_in_half_months(book_value, percent, in_service, period)
+  proof share_in_half_months(remaining, in_service, period - elapsed)
   max(declining, share(remaining, in_service, period - elapsed))
 }
 
@@ -244,6 +302,8 @@ table first_year_eighths(convention: Convention, quarter: Quarter) -> Int {
 // Takes `part / whole` of an amount, to the nearest cent. Half a cent rounds up.
 fn share(amount: Cents, part: Int, whole: Int) -> Cents {
   require 0 <= part <= whole and whole >= 1
+
+  claim result == nearest_cent(amount * part, whole)
 
   amount.mul_div(part, whole, :half_up) else never
 }
