@@ -118,6 +118,7 @@ pub type Schedule {
   claim every year: Int {
     @amounts.has(year) == (@machine.year <= year <= @machine.year + @machine.recovery_years)
   }
+  claim @amounts.keys() == range_list(@machine.year, @machine.year + @machine.recovery_years + 1)
   // The convention isn't only a label: it decides how much the first year gets.
   claim @amounts.get(@machine.year) == first_year_amount(@machine, @convention)
   // Every year but the last gets its method's amount, and the last gets whatever remains.
@@ -190,6 +191,7 @@ spec fn nearest_cent(cents: Int, divisor: Int) -> Int {
 // them.
 pub fn schedules(machines: Map<Text, Machine>) -> Map<Text, Schedule> {
   claim every name: Text { result.has(name) == machines.has(name) }
+  claim result.keys() == machines.keys()
   claim every name, schedule in result { machines.get(name) == schedule.machine }
   claim every _, schedule in result {
     (schedule.convention is :mid_quarter) == is_back_loaded(machines, schedule.machine.year)
@@ -239,6 +241,7 @@ fn Schedule.new(machine: Machine, convention: Convention) -> Schedule {
   for year in machine.year..final_year {
     invariant remaining >= 0 and maps.sum(amounts, amount => amount) + remaining == machine.basis()
     invariant every other: Int { amounts.has(other) == (machine.year <= other < year) }
+    invariant amounts.keys() == range_list(machine.year, year)
     invariant remaining == basis_left(machine, convention, year)
     invariant every booked_in, booked in amounts {
       booked
