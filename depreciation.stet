@@ -58,6 +58,15 @@ pub fn Machine.new(
     result == Machine { cost, salvage, recovery_years, method, year, quarter }
   }
 
+  // A refusal never sends the bookkeeper to the wrong figure.
+  claim if fails :negative_cost { cost < 0 }
+  claim if fails :negative_salvage { salvage < 0 }
+  claim if fails :salvage_above_cost { salvage > cost }
+  claim if fails :no_such_year { year < 1 or year > 9999 }
+  claim if fails :no_such_quarter { quarter < 1 or quarter > 4 }
+  claim if fails :recovery_period_too_short { recovery_years < 1 }
+  claim if fails :recovery_period_too_long { year + recovery_years > 9999 }
+
   if cost < 0 { fail :negative_cost }
   if salvage < 0 { fail :negative_salvage }
   if salvage > cost { fail :salvage_above_cost }
