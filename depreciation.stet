@@ -7,7 +7,10 @@ import maps
 part proofs/lemmas
 
 must be proved
-must only panic explicitly
+
+// A claim says nothing about a call that panics or never ends, so these rule both out.
+must not panic
+must terminate
 
 const last_year = 9999
 
