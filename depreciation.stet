@@ -226,8 +226,17 @@ pub fn schedules(machines: Map<Text, Machine>) -> Map<Text, Schedule> {
 // The depreciation for one year, which is 0 for a year outside the schedule.
 pub fn Schedule.amount_in(self, year: Int) -> Cents {
   claim result == if @amounts.has(year) { @amounts[year] } else { 0 }
+  claim is_no_spike(@machine, year, result)
 
+  proof schedule_has_no_spike(self, year)
   @amounts.get(year) else 0
+}
+
+// No year, not even the last, takes more than twice an even share of the cost, apart from half a
+// cent of rounding for each year so far. Unlike `amount_due`, this knows no method or convention.
+spec fn is_no_spike(machine: Machine, year: Int, amount: Int) -> Bool {
+  years_booked = max(year - machine.year + 1, 0)
+  machine.recovery_years * (2 * amount - years_booked) <= 4 * machine.cost
 }
 
 // The depreciation accumulated by the end of a year.
@@ -235,13 +244,25 @@ pub fn Schedule.accumulated_through(self, year: Int) -> Cents {
   claim result
     == @amounts.entry_list().sum(entry => if entry.key <= year { entry.value } else { 0 })
   claim result <= @machine.cost - @machine.salvage
+  claim keeps_pace(@machine, year, result)
 
   var total = 0
   for booked_in, amount in @amounts {
     if booked_in <= year { total += amount }
   }
 
+  proof schedule_keeps_pace(self, year)
   total
+}
+
+// Depreciation is never put off. For each whole year since the one in which the machine was placed
+// in service, an even share of the basis has been booked, apart from half a cent of rounding a
+// year.
+spec fn keeps_pace(machine: Machine, year: Int, accumulated: Int) -> Bool {
+  whole_years = min(year - machine.year, machine.recovery_years)
+  basis = machine.cost - machine.salvage
+  whole_years < 0
+    or machine.recovery_years * (2 * accumulated + whole_years + 1) >= 2 * basis * whole_years
 }
 
 // Works out a machine's schedule. It's private so that no caller picks a convention.

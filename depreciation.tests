@@ -99,6 +99,10 @@ test "rounding up stops when the basis is used up" {
   expect amounts_of(machine(cost: 3), :half_year) == [0, 1, 1, 1, 0, 0]
 }
 
+test "rounding down leaves the final year less than half a cent for each earlier one" {
+  expect amounts_of(machine(cost: 24, recovery_years: 50), :half_year) == List.filled(50, 0) + [24]
+}
+
 test "a late purchase puts all of its year's machines on mid-quarter, and no other year's" {
   books = schedules(Map.of_pairs([
     ("tractor", machine(cost: 1600, recovery_years: 2, year: 2026, quarter: 1)),
