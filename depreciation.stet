@@ -321,7 +321,6 @@ fn method_amount(machine: Machine, convention: Convention, year: Int, remaining:
   book_value = machine.salvage + remaining
   declining = share(book_value, min(percent * in_service, 100 * period), 100 * period)
   proof rate_in_half_months(book_value, percent, in_service, period)
-  proof share_in_half_months(remaining, in_service, period - elapsed)
   max(declining, share(remaining, in_service, period - elapsed))
 }
 

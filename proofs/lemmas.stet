@@ -2,19 +2,11 @@
 
 part of depreciation
 
-proof fn equal_fractions_round_alike(a: Int, b: Int, c: Int, d: Int) {
-  require b >= 1 and d >= 1 and a * d == c * b
-
-  claim nearest_cent(a, b) == nearest_cent(c, d)
-}
-
 // The code counts time in eighths of a year, and the claims count it in half months.
 proof fn share_in_half_months(amount: Int, part: Int, whole: Int) {
   require whole >= 1
 
   claim nearest_cent(amount * part, whole) == nearest_cent(amount * (3 * part), 3 * whole)
-
-  equal_fractions_round_alike(amount * part, whole, amount * (3 * part), 3 * whole)
 }
 
 // The same goes for a declining rate, which the code also caps at 100%.
@@ -27,15 +19,6 @@ proof fn rate_in_half_months(book_value: Int, percent: Int, part: Int, whole: In
 
   claim percent != 150 or capped == min(nearest_cent(3 * book_value * used, 2 * life), book_value)
   claim percent != 200 or capped == min(nearest_cent(2 * book_value * used, life), book_value)
-
-  spec uncapped = book_value * (percent * part)
-  if percent == 150 {
-    equal_fractions_round_alike(uncapped, 100 * whole, 3 * book_value * used, 2 * life)
-  }
-
-  if percent == 200 {
-    equal_fractions_round_alike(uncapped, 100 * whole, 2 * book_value * used, life)
-  }
 }
 
 // The rule for every year agrees with the first year's own formula.
@@ -110,7 +93,6 @@ proof fn even_share_keeps_pace(
     time_left,
     life,
   )
-  share_of_share(2 * even - (rounded + 1), unrounded, 2 * basis, used, time_left, life)
 }
 
 // If a is at most part/span of b, and b is at most span/whole of c, a is at most part/whole of c.
@@ -119,10 +101,6 @@ proof fn share_of_share(a: Int, b: Int, c: Int, part: Int, span: Int, whole: Int
   require span * a <= b * part and whole * b <= c * span
 
   claim whole * a <= c * part
-
-  prove whole * (span * a) <= whole * (b * part)
-  prove (whole * b) * part <= (c * span) * part
-  prove span * (whole * a) <= span * (c * part)
 }
 
 proof fn schedule_has_no_spike(schedule: Schedule, year: Int) {
