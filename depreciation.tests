@@ -25,7 +25,17 @@ test "impossible figures are refused, each with its reason" {
   expect machine(recovery_years: each(7974, Int.max_value())) fails :recovery_period_too_long
 }
 
-expect "{InvalidMachine.salvage_above_cost}" == "the salvage value is more than the cost"
+test "each reason is worded for a bookkeeper" {
+  expect InvalidMachine.all.map(reason => "{reason.name}: {reason}") == [
+    "negative_cost: the cost is negative",
+    "negative_salvage: the salvage value is negative",
+    "salvage_above_cost: the salvage value is more than the cost",
+    "no_such_year: the year isn't from 1 to 9999",
+    "no_such_quarter: the quarter isn't from 1 to 4",
+    "recovery_period_too_short: the recovery period is less than a year",
+    "recovery_period_too_long: the recovery period ends after the year 9999",
+  ]
+}
 
 fn fleet(machines: [Machine]) -> Map<Text, Machine> {
   var by_name = Map<Text, Machine>()
