@@ -53,6 +53,7 @@ The half-year convention starts the recovery period in the middle of the year, a
 ## What's proved
 - A machine's yearly amounts add up exactly to its basis.
 - No year's amount is negative, and accumulated depreciation never exceeds the basis.
+- `amount_in` returns the schedule's amount for that year, and `accumulated_through` returns the sum of its amounts up to that year.
 - A machine gets the mid-quarter convention exactly when more than forty percent of its year's basis, among the machines passed in, was placed in service in the last quarter.
 - Every year but the last gets the amount that the convention and the method call for, to the nearest cent and no more than what's left of the basis. The last gets whatever remains. That holds for every recovery period.
 - Depreciation is never put off or piled into one year. In a period of n years, at least k/n of the basis is booked by the end of k years after the first, and no year takes more than 2/n of the cost. Both allow half a cent of rounding for each year so far.
@@ -60,4 +61,9 @@ The half-year convention starts the recovery period in the middle of the year, a
 - `Machine.new` accepts exactly the valid figures, and keeps them as given. The reason that it gives for a refusal is true of the figures.
 - Every call ends, and none panics, unless memory runs out. No cost is large enough to overflow the arithmetic.
 
-The wording of the reasons is only tested.
+## Where the proofs stop
+- They show that the amounts follow the rules above, and not that those rules are the tax law's. That's only tested, against nine rows of US tax percentages for periods of 3, 5 and 7 years.
+- Nothing can tell that you left one of a year's machines out, or stored two under one name. Either can change that year's convention.
+- The wording of a refusal, and what the demo prints, are only tested.
+
+The tests also compare schedules with a plain model, for every period of up to 100 years and for some of up to 7,972. No rule is left to be checked at run time, apart from `Machine.new`'s checks of your figures.
