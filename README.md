@@ -56,7 +56,7 @@ The half-year convention starts the recovery period in the middle of the year, a
 - `amount_in` returns the schedule's amount for that year, and `accumulated_through` returns the sum of its amounts up to that year.
 - A machine gets the mid-quarter convention exactly when more than forty percent of its year's basis, among the machines passed in, was placed in service in the last quarter.
 - Every year but the last gets the amount that the convention and the method call for, to the nearest cent and no more than what's left of the basis. The last gets whatever remains. That holds for every recovery period.
-- Depreciation is never put off or piled into one year. In a period of n years, at least k/n of the basis is booked by the end of k years after the first, and no year takes more than 2/n of the cost. Both allow half a cent of rounding for each year so far.
+- In a period of n years, at least k/n of the basis is booked once k of them have followed the first year, so it isn't left to the end. No year takes more than 2/n of the cost. Both allow half a cent of rounding for each year so far.
 - Every machine gets its own schedule, with an amount for each year that its recovery period touches and for no other. The schedules come in the order given, and their amounts in order of year.
 - `Machine.new` accepts exactly the valid figures, and keeps them as given. The reason that it gives for a refusal is true of the figures.
 - Every call ends, and none panics, unless memory runs out. No cost is large enough to overflow the arithmetic.
