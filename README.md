@@ -54,7 +54,7 @@ The half-year convention starts the recovery period in the middle of the year, a
 - A machine's yearly amounts add up exactly to its basis.
 - No year's amount is negative, and accumulated depreciation never exceeds the basis.
 - `amount_in` returns the schedule's amount for that year, and `accumulated_through` returns the sum of its amounts up to that year.
-- A machine gets the mid-quarter convention exactly when more than forty percent of its year's basis, among the machines passed in, was placed in service in the last quarter.
+- A machine gets the mid-quarter convention exactly when more than forty percent of its year's basis, among the machines passed in, was placed in service in the last quarter. Only `schedules` can call the function that works out a schedule, so no caller can pick a convention.
 - Every year but the last gets the amount that the convention and the method call for, to the nearest cent and no more than what's left of the basis. The last gets whatever remains. That holds for every recovery period.
 - In a period of n years, at least k/n of the basis is booked once k of them have followed the first year, so it isn't left to the end. No year takes more than 2/n of the cost. Both allow half a cent of rounding for each year so far.
 - Every machine gets its own schedule, with an amount for each year that its recovery period touches and for no other. The schedules come in the order given, and their amounts in order of year.

@@ -265,7 +265,11 @@ spec fn keeps_pace(machine: Machine, year: Int, accumulated: Int) -> Bool {
     or machine.recovery_years * (2 * accumulated + whole_years + 1) >= 2 * basis * whole_years
 }
 
-// Works out a machine's schedule. It's private so that no caller picks a convention.
+// A Schedule's own claims hold under either convention, and only `schedules` claims to choose the
+// right one. So any other way to get a schedule would skip the forty percent test.
+claim never uses Schedule.new except [schedules]
+
+// Works out a machine's schedule under the convention that was chosen for its year.
 fn Schedule.new(machine: Machine, convention: Convention) -> Schedule {
   claim result.machine == machine and result.convention == convention
 
