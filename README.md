@@ -6,11 +6,11 @@ Add it to your program, where DIR is this folder:
     stet add DIR farm/depreciation
 
 ```stet
+import maps
 import farm/depreciation { Machine }
 
 fn main() {
-  var machines = Map<Text, Machine>()
-  machines["baler"] = Machine.new(
+  baler = Machine.new(
     cost: 28_000_00,
     salvage: 3_000_00,
     recovery_years: 3,
@@ -18,6 +18,9 @@ fn main() {
     year: 2026,
     quarter: 2,
   )
+
+  var machines = Map<Text, Machine>()
+  maps.insert(edit machines, "baler", baler)
 
   for name, schedule in depreciation.schedules(machines) {
     Console.print("{name}: {schedule.convention}")
@@ -34,7 +37,7 @@ That prints:
     2028 833333
     2029 416667
 
-**Pass all of a year's machines in one call, each under a name of its own,** since they decide that year's convention together. Machines of different years can go in the same call. demo/main.stet is a longer example.
+**Pass all of a year's machines in one call, each under a name of its own,** since they decide that year's convention together. `maps.insert` fails if a name is taken, where `machines[name] = …` would silently replace the earlier machine. If your names can repeat, use asset numbers. Machines of different years can go in the same call. demo/main.stet is a longer example.
 
 | Call | What it does |
 |-|-|
@@ -63,7 +66,7 @@ The half-year convention starts the recovery period in the middle of the year, a
 
 ## Where the proofs stop
 - They show that the amounts follow the rules above, and not that those rules are the tax law's. That's only tested, against nine rows of US tax percentages for periods of 3, 5 and 7 years.
-- Nothing can tell that you left one of a year's machines out, or stored two under one name. Either can change that year's convention.
-- The wording of a refusal, and what the demo prints, are only tested.
+- The package sees only the map that you pass. It can't tell that you left one of a year's machines out, or replaced one with another of the same name. Either can change that year's convention.
+- The wording of a refusal, the example above and what the demo prints are only tested.
 
 The tests also compare schedules with a plain model, for every period of up to 100 years and for some of up to 7,972. No rule is left to be checked at run time, apart from `Machine.new`'s checks of your figures.

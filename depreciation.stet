@@ -200,7 +200,7 @@ spec fn nearest_cent(cents: Int, divisor: Int) -> Int {
 
 // Returns each machine's schedule under the machine's own name, in the order given. The machines
 // may be of several years, but those of one year decide its convention together, so pass all of
-// them.
+// them. Fill the map with `maps.insert`, so that a repeated name fails and no machine is lost.
 pub fn schedules(machines: Map<Text, Machine>) -> Map<Text, Schedule> {
   claim every name: Text { result.has(name) == machines.has(name) }
   claim result.keys() == machines.keys()

@@ -1,10 +1,10 @@
 // Prints the schedules of a small farm. Its irrigation rig was bought late in 2026, which puts the
 // tractor on the mid-quarter convention too.
 import depreciation { Machine, Schedule }
+import maps
 
 fn farm() -> Map<Text, Machine> {
-  var machines = Map<Text, Machine>()
-  machines["Baler"] = Machine.new(
+  baler = Machine.new(
     cost: 28_000_00,
     salvage: 3_000_00,
     recovery_years: 3,
@@ -12,7 +12,7 @@ fn farm() -> Map<Text, Machine> {
     year: 2025,
     quarter: 2,
   )
-  machines["Tractor"] = Machine.new(
+  tractor = Machine.new(
     cost: 85_000_00,
     salvage: 5_000_00,
     recovery_years: 5,
@@ -20,7 +20,7 @@ fn farm() -> Map<Text, Machine> {
     year: 2026,
     quarter: 1,
   )
-  machines["Irrigation rig"] = Machine.new(
+  rig = Machine.new(
     cost: 60_000_00,
     salvage: 0,
     recovery_years: 7,
@@ -28,6 +28,11 @@ fn farm() -> Map<Text, Machine> {
     year: 2026,
     quarter: 4,
   )
+
+  var machines = Map<Text, Machine>()
+  maps.insert(edit machines, "Baler", baler)
+  maps.insert(edit machines, "Tractor", tractor)
+  maps.insert(edit machines, "Irrigation rig", rig)
   machines
 }
 
