@@ -65,7 +65,7 @@ The half-year convention starts the recovery period in the middle of the year, a
 - Every call ends, and none panics, unless memory runs out. No cost is large enough to overflow the arithmetic.
 
 ## Where the proofs stop
-- They show that the amounts follow the rules above, and not that those rules are the tax law's. That's only tested, against nine rows of US tax percentages for periods of 3, 5 and 7 years.
+- They show that the amounts follow the rules above, and not that those rules are the tax law's. That's only tested, against nine rows of US tax percentages for declining balance over 3, 5 and 7 years. Those rows were written from memory, and straight line isn't compared with any. Since the package uses exact rates, its amounts can differ from those that a table's rounded percentages give.
 - The package sees only the map that you pass. It can't tell that you left one of a year's machines out, or replaced one with another of the same name. Either can change that year's convention.
 - The wording of a refusal, the example above and what the demo prints are only tested.
 

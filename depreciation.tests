@@ -101,12 +101,20 @@ test "the final year absorbs the rounding" {
   expect amounts_of(machine(cost: 97, recovery_years: 3), :half_year) == [16, 32, 32, 17]
 }
 
+// Spreading what's left over the time that's left would alternate 1429 and 1428, and end with 714.
+test "straight line keeps its full years equal, and leaves all of their rounding to the last" {
+  expect amounts_of(machine(cost: 100_00, recovery_years: 7), :half_year)
+    == [714, 1429, 1429, 1429, 1429, 1429, 1429, 712]
+}
+
 test "half a cent rounds up" {
   expect amounts_of(machine(cost: 5, recovery_years: 1), :half_year) == [3, 2]
 }
 
 test "rounding up stops when the basis is used up" {
   expect amounts_of(machine(cost: 3), :half_year) == [0, 1, 1, 1, 0, 0]
+  expect amounts_of(machine(cost: 1_50, recovery_years: 100), :half_year)
+    == [1] + List.filled(74, 2) + [1] + List.filled(25, 0)
 }
 
 test "rounding down leaves the final year less than half a cent for each earlier one" {
@@ -160,6 +168,12 @@ test "mid-quarter declining balance gives the tax tables' percentages" {
   expect percentages(:declining_200, 5, :mid_quarter, 4) == [5_00, 38_00, 22_80, 13_68, 10_94, 9_58]
 }
 
+// The tax tables' rounded 14.29% would give $12,146.50.
+test "an amount comes from the exact rate, and not from a rounded percentage" {
+  tractor = machine(cost: 85_000_00, recovery_years: 7, method: :declining_200)
+  expect amounts_of(tractor, :half_year)[0] == 12_142_86
+}
+
 // These figures were worked out separately, in exact fractions.
 test "a fifty-year schedule declines, levels off and ends with a part year" {
   drains = machine(cost: 100_000_00, recovery_years: 50, method: :declining_150)
@@ -186,6 +200,9 @@ test "a fifty-year schedule declines, levels off and ends with a part year" {
 test "declining balance is taken of the book value, and stops at the salvage value" {
   tractor = machine(cost: 10_000, salvage: 4000, method: :declining_200)
   expect amounts_of(tractor, :half_year) == [2000, 3200, 800, 0, 0, 0]
+
+  combine = machine(cost: 10_000, salvage: 8000, method: :declining_200)
+  expect amounts_of(combine, :half_year) == [2000, 0, 0, 0, 0, 0]
 }
 
 test "a rate of over 100% takes just the basis, even of the largest cost" {
