@@ -22,7 +22,15 @@ pub type Quarter = Int where 1 <= it <= 4
 // to straight line once that gives more.
 pub type Method = straight_line | declining_150 | declining_200
 
-// The year and the quarter are the tax year's in which the machine was placed in service.
+// A sale, a trade-in or a wreck, with the tax year and the quarter in which it happened.
+pub type Disposal {
+  pub readonly year: Year,
+  pub readonly quarter: Quarter,
+  pub readonly proceeds: Cents,
+}
+
+// The year and the quarter are the tax year's in which the machine was placed in service. A machine
+// that's kept has no disposal.
 pub type Machine {
   pub readonly cost: Cents,
   pub readonly salvage: Cents,
@@ -30,7 +38,11 @@ pub type Machine {
   pub readonly method: Method,
   pub readonly year: Year,
   pub readonly quarter: Quarter,
+  pub readonly disposal: Disposal?,
 } where salvage <= cost and 1 <= recovery_years <= last_year - year
+  claim if @disposal is some(disposal) {
+    4 * disposal.year + disposal.quarter >= 4 * @year + @quarter
+  }
 
 pub table InvalidMachine    | reason: Str {
   negative_cost             | "the cost is negative"
@@ -58,7 +70,7 @@ pub fn Machine.new(
   claim succeeds
     == (0 <= salvage <= cost and 1 <= quarter <= 4 and 1 <= year < year + recovery_years <= 9999)
   claim if succeeds {
-    result == Machine { cost, salvage, recovery_years, method, year, quarter }
+    result == Machine { cost, salvage, recovery_years, method, year, quarter, disposal: none }
   }
 
   // A refusal never sends the bookkeeper to the wrong figure.
@@ -78,7 +90,50 @@ pub fn Machine.new(
   if recovery_years < 1 { fail :recovery_period_too_short }
   if recovery_years > last_year - year { fail :recovery_period_too_long }
 
-  Machine { cost, salvage, recovery_years, method, year, quarter }
+  Machine { cost, salvage, recovery_years, method, year, quarter, disposal: none }
+}
+
+pub table InvalidDisposal | reason: Str {
+  already_disposed        | "the machine already has a disposal"
+  negative_proceeds       | "the proceeds are negative"
+  no_such_year            | "the year isn't from 1 to 9999"
+  no_such_quarter         | "the quarter isn't from 1 to 4"
+  before_service          | "the disposal is before the machine was placed in service"
+}
+
+InvalidDisposal is Shown {
+  fn text(self) -> Text { @reason }
+}
+
+// Returns the machine with its disposal recorded, to be passed in place of this one. The proceeds
+// are in cents, and are 0 for a machine that's scrapped for nothing.
+pub fn Machine.with_disposal(self, year: Int, quarter: Int, proceeds: Int) -> Machine
+    fails InvalidDisposal {
+  spec is_early = 4 * year + quarter < 4 * @year + @quarter
+
+  claim succeeds
+    == (@disposal is none
+      and proceeds >= 0
+      and 1 <= year <= 9999
+      and 1 <= quarter <= 4
+      and not is_early)
+  claim if succeeds {
+    result == Machine { ..self, disposal: Disposal { year, quarter, proceeds } }
+  }
+
+  claim if fails :already_disposed { @disposal is not none }
+  claim if fails :negative_proceeds { proceeds < 0 }
+  claim if fails :no_such_year { year < 1 or year > 9999 }
+  claim if fails :no_such_quarter { quarter < 1 or quarter > 4 }
+  claim if fails :before_service { is_early }
+
+  if @disposal is not none { fail :already_disposed }
+  if proceeds < 0 { fail :negative_proceeds }
+  if not 1 <= year <= last_year { fail :no_such_year }
+  if not 1 <= quarter <= 4 { fail :no_such_quarter }
+  if year < @year or (year == @year and quarter < @quarter) { fail :before_service }
+
+  Machine { ..self, disposal: Disposal { year, quarter, proceeds } }
 }
 
 // The amount to be depreciated.
