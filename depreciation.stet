@@ -143,20 +143,29 @@ pub fn Machine.basis(self) -> Cents {
   @cost - @salvage
 }
 
+// Whether the machine was disposed of in the tax year in which it was placed in service.
+fn Machine.comes_and_goes(self) -> Bool { @disposal?.year == @year }
+
 pub type Convention = half_year | mid_quarter
 
 // Chooses the convention for the machines that were placed in service in `year`. It's only right if
-// `machines` has all of them. Those of other years make no difference.
+// `machines` has all of them. Those of other years make no difference, and nor do those that were
+// disposed of in that same year.
 pub fn convention_for(machines: Map<Text, Machine>, year: Int) -> Convention {
   claim (result is :mid_quarter) == is_back_loaded(machines, year)
 
-  total = maps.sum(machines, machine => if machine.year == year { machine.basis() } else { 0 })
+  total = maps.sum(machines, machine => counted_basis(machine, year))
   last_quarter = maps.sum(machines, machine => {
-    if machine.year == year and machine.quarter == 4 { machine.basis() } else { 0 }
+    if machine.quarter == 4 { counted_basis(machine, year) } else { 0 }
   })
 
   // Forty percent is two fifths. Dividing would lose the cent that can decide a close case.
   if 5 * last_quarter > 2 * total { :mid_quarter } else { :half_year }
+}
+
+// What a machine adds to a year's forty percent test.
+fn counted_basis(machine: Machine, year: Int) -> Cents {
+  if machine.year == year and not machine.comes_and_goes() { machine.basis() } else { 0 }
 }
 
 // Whether more than forty percent of a year's basis was placed in service in its last quarter.
@@ -165,33 +174,75 @@ pub spec fn is_back_loaded(machines: Map<Text, Machine>, year: Int) -> Bool {
     > 40 * basis_placed(machines, year, from_quarter: 1)
 }
 
-// The basis that was placed in service from the start of a quarter to the end of its year.
+// The basis that was placed in service from the start of a quarter to the end of its year, and was
+// still held then.
 spec fn basis_placed(machines: Map<Text, Machine>, year: Int, from_quarter: Int) -> Int {
   maps.sum(machines, machine => {
     is_counted = machine.year == year and machine.quarter >= from_quarter
-    if is_counted { machine.cost - machine.salvage } else { 0 }
+    if is_counted and not is_gone_by(machine, year) { machine.cost - machine.salvage } else { 0 }
   })
 }
 
+// Whether the machine was disposed of in this year or an earlier one. A kept machine never was.
+pub spec fn is_gone_by(machine: Machine, year: Int) -> Bool {
+  machine.disposal is some(disposal) and disposal.year <= year
+}
+
 // `amounts` has each year's depreciation, by year, with the earliest first. A recovery period
-// starts partway through a year, so there's one more amount than it has years.
+// starts partway through a year, so there's one more amount than it has years, unless a disposal
+// ends the schedule sooner.
 pub type Schedule {
   pub readonly machine: Machine,
   pub readonly convention: Convention,
   pub readonly amounts: Map<Int, Int>,
 }
-  claim maps.sum(@amounts, amount => amount) == @machine.cost - @machine.salvage
+  claim if not is_gone_by(@machine, @machine.year + @machine.recovery_years) {
+    maps.sum(@amounts, amount => amount) == @machine.cost - @machine.salvage
+  }
+  claim maps.sum(@amounts, amount => amount) <= @machine.cost - @machine.salvage
   claim every _, amount in @amounts { amount >= 0 }
   claim every year: Int {
-    @amounts.has(year) == (@machine.year <= year <= @machine.year + @machine.recovery_years)
+    @amounts.has(year) == (@machine.year <= year <= last_booked_year(@machine))
   }
-  claim @amounts.keys() == range_list(@machine.year, @machine.year + @machine.recovery_years + 1)
+  claim @amounts.keys() == range_list(@machine.year, last_booked_year(@machine) + 1)
   // The convention isn't only a label: it decides how much the first year gets.
-  claim @amounts.get(@machine.year) == first_year_amount(@machine, @convention)
-  // Every year but the last gets its method's amount, and the last gets whatever remains.
+  claim @amounts.get(@machine.year)
+    == if is_gone_by(@machine, @machine.year) {
+      0
+    } else {
+      first_year_amount(@machine, @convention)
+    }
+  // Every year of the period but the last gets its method's amount, and the last gets whatever
+  // remains. A disposal changes only its own year's.
   claim every year, amount in @amounts {
-    amount == amount_due(@machine, @convention, year, basis_left(@machine, @convention, year))
+    amount == amount_held(@machine, @convention, year, usual_amount(@machine, @convention, year))
   }
+  // A disposal never adds to a year's depreciation.
+  claim every year, amount in @amounts { amount <= usual_amount(@machine, @convention, year) }
+
+// The final year of the recovery period, or the year of disposal if that's earlier.
+spec fn last_booked_year(machine: Machine) -> Int {
+  final_year = machine.year + machine.recovery_years
+  if machine.disposal is some(disposal) { min(disposal.year, final_year) } else { final_year }
+}
+
+// How much of its `usual` amount a year of the schedule gets, for the time that the machine was
+// held.
+spec fn amount_held(machine: Machine, convention: Convention, year: Int, usual: Int) -> Int {
+  disposal = machine.disposal else return usual
+  if disposal.year != year { return usual }
+  if year == machine.year { return 0 }
+
+  held = if convention is :half_year { 12 } else { 6 * disposal.quarter - 3 }
+  covered = half_months_before(machine, convention, year + 1)
+    - half_months_before(machine, convention, year)
+  if held >= covered { usual } else { nearest_cent(usual * held, covered) }
+}
+
+// What a year of the schedule gets if the machine is kept.
+spec fn usual_amount(machine: Machine, convention: Convention, year: Int) -> Int {
+  amount_due(machine, convention, year, basis_left(machine, convention, year))
+}
 
 // A full year's depreciation for the half months that the convention allows, to the nearest cent.
 spec fn first_year_amount(machine: Machine, convention: Convention) -> Int {
@@ -207,7 +258,7 @@ spec fn first_year_amount(machine: Machine, convention: Convention) -> Int {
   min((doubled * half_months + divisor / 2) / divisor, basis)
 }
 
-// What a year of the schedule should get, if it begins with `left` of the basis to depreciate.
+// What a kept machine's year should get, if it begins with `left` of the basis to depreciate.
 spec fn amount_due(machine: Machine, convention: Convention, year: Int, left: Int) -> Int {
   life = 24 * machine.recovery_years
   before = half_months_before(machine, convention, year)
@@ -226,7 +277,8 @@ spec fn amount_due(machine: Machine, convention: Convention, year: Int, left: In
   min(wanted, left)
 }
 
-// What's left of the basis when a year begins, if each earlier year got what it should.
+// What's left of a kept machine's basis when a year begins, if each earlier year got what it
+// should.
 spec fn basis_left(machine: Machine, convention: Convention, year: Int) -> Int {
   decreases max(year - machine.year, 0)
 
@@ -299,7 +351,8 @@ pub fn Schedule.accumulated_through(self, year: Int) -> Cents {
   claim result
     == @amounts.entry_list().sum(entry => if entry.key <= year { entry.value } else { 0 })
   claim result <= @machine.cost - @machine.salvage
-  claim keeps_pace(@machine, year, result)
+  claim is_gone_by(@machine, min(year, @machine.year + @machine.recovery_years))
+    or keeps_pace(@machine, year, result)
 
   var total = 0
   for booked_in, amount in @amounts {
@@ -329,8 +382,9 @@ fn Schedule.new(machine: Machine, convention: Convention) -> Schedule {
   claim result.machine == machine and result.convention == convention
 
   final_year = machine.year + machine.recovery_years
+  end_year = min(machine.disposal?.year else final_year, final_year)
   var amounts = Map<Int, Int>(), remaining = machine.basis()
-  for year in machine.year..final_year {
+  for year in machine.year..end_year {
     invariant remaining >= 0 and maps.sum(amounts, amount => amount) + remaining == machine.basis()
     invariant every other: Int { amounts.has(other) == (machine.year <= other < year) }
     invariant amounts.keys() == range_list(machine.year, year)
@@ -346,7 +400,13 @@ fn Schedule.new(machine: Machine, convention: Convention) -> Schedule {
     remaining -= amount
   }
 
-  amounts[final_year] = remaining
+  usual = if end_year == final_year {
+    remaining
+  } else {
+    min(method_amount(machine, convention, end_year, remaining), remaining)
+  }
+
+  amounts[end_year] = held_share(machine, convention, end_year, usual)
   proof first_year_is_due(machine, convention)
   Schedule { machine, convention, amounts }
 }
@@ -381,6 +441,24 @@ fn method_amount(machine: Machine, convention: Convention, year: Int, remaining:
   declining = share(book_value, min(percent * in_service, 100 * period), 100 * period)
   proof rate_in_half_months(book_value, percent, in_service, period)
   max(declining, share(remaining, in_service, period - elapsed))
+}
+
+// What a year gets of the `usual` amount, which it would have had if the machine were kept.
+fn held_share(machine: Machine, convention: Convention, year: Int, usual: Cents) -> Cents {
+  require machine.year <= year <= machine.year + machine.recovery_years
+
+  claim result == amount_held(machine, convention, year, usual) and result <= usual
+
+  disposal = machine.disposal else return usual
+  if disposal.year != year { return usual }
+  if machine.comes_and_goes() { return 0 }
+
+  // These are in eighths of a year. A machine goes at the point of a year where one of the same
+  // quarter would come, and its recovery period ends at the point where it began.
+  held = 8 - first_year_eighths(convention, disposal.quarter)
+  is_final = year == machine.year + machine.recovery_years
+  covered = if is_final { 8 - first_year_eighths(convention, machine.quarter) } else { 8 }
+  share(usual, min(held, covered), covered)
 }
 
 // How much of its first year a machine counts as in service: from the middle of the year, or from

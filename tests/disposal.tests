@@ -1,7 +1,21 @@
 // Disposals, as the package's users see them.
-import depreciation { InvalidDisposal, Machine }
+import depreciation { InvalidDisposal, Machine, Schedule }
 
 fn baler() -> Machine { Machine.new(28_000_00, 3_000_00, 3, :straight_line, 2026, 2) }
+fn tractor() -> Machine { Machine.new(85_000_00, 0, 7, :declining_200, 2027, 4) }
+
+// A machine that's depreciated in a straight line, and has no salvage value.
+fn plain(cost: Int, recovery_years: Int, year: Int, quarter: Int) -> Machine {
+  Machine.new(cost, 0, recovery_years, :straight_line, year, quarter)
+}
+
+fn together(machines: [Machine]) -> Map<Text, Schedule> {
+  var by_name = Map<Text, Machine>()
+  for index, machine in machines { by_name["machine {index}"] = machine }
+  depreciation.schedules(by_name)
+}
+
+fn alone(machine: Machine) -> Schedule { together([machine])["machine 0"] }
 
 test "a disposal is kept as it was given" {
   expect baler().disposal is none
@@ -38,4 +52,68 @@ test "each reason for refusing a disposal is worded for a bookkeeper" {
     "no_such_quarter: the quarter isn't from 1 to 4",
     "before_service: the disposal is before the machine was placed in service",
   ]
+}
+
+test "half-year gives the year of disposal half of its amount, whatever the quarter" {
+  schedule = alone(baler().with_disposal(2028, each(1..=4), 15_000_00))
+  expect schedule.convention == :half_year
+  expect schedule.amounts.keys() == [2026, 2027, 2028]
+  expect schedule.amounts.values() == [416_667, 833_333, 416_667]
+  expect schedule.amount_in(2029) == 0
+  expect schedule.accumulated_through(2040) == 1_666_667
+}
+
+test "mid-quarter holds a machine to the middle of the disposal's quarter" {
+  schedule = alone(tractor().with_disposal(2029, 3, 40_000_00))
+  expect schedule.convention == :mid_quarter
+  expect schedule.amounts.values() == [303_571, 2_341_837, 1_045_463]
+
+  rig = plain(1600, 2, 2026, 4)
+  expect [1, 2, 3, 4].map(quarter => alone(rig.with_disposal(2027, quarter, 0)).amount_in(2027))
+    == [100, 300, 500, 700]
+}
+
+test "in the final year, the share is of the part that the period covers, and at most all of it" {
+  [rig, mower] = together([
+    plain(24_000_00, 3, 2026, 4).with_disposal(2029, 2, 0),
+    plain(10_000_00, 3, 2026, 1).with_disposal(2029, 3, 0),
+  ]).values() else panic("two machines have two schedules")
+
+  expect rig.convention == :mid_quarter and mower.convention == :mid_quarter
+  expect rig.amounts.values() == [100_000, 800_000, 800_000, 300_000]
+  expect mower.amounts.values() == [291_667, 333_333, 333_333, 41_667]
+}
+
+test "a disposal after the recovery period leaves the amounts as they are" {
+  schedule = alone(baler().with_disposal(each(2030, 2032, 9999), 3, 30_000_00))
+  expect schedule.amounts.keys() == [2026, 2027, 2028, 2029]
+  expect schedule.amounts.values() == [416_667, 833_333, 833_333, 416_667]
+}
+
+// The schedules of a planter, a mower and a pump, of which the planter is sold.
+fn with_planter_sold(year: Int, quarter: Int) -> Map<Text, Schedule> {
+  together([
+    plain(60_000_00, 5, 2026, 1).with_disposal(year, quarter, 55_000_00),
+    plain(30_000_00, 5, 2026, 2),
+    plain(25_000_00, 5, 2026, 4),
+  ])
+}
+
+test "a machine that comes and goes in one year gets 0, and is left out of that year's total" {
+  schedules = with_planter_sold(2026, 3).values()
+  expect schedules.all(schedule => schedule.convention == :mid_quarter)
+  expect schedules[0].amounts == Map.of_pairs([(2026, 0)])
+  expect schedules.map(schedule => schedule.amount_in(2026)) == [0, 375_000, 62_500]
+}
+
+test "a machine that comes and goes in the last quarter is left out of that quarter's basis too" {
+  wreck = plain(90_000_00, 5, 2026, 4).with_disposal(2026, 4, 0)
+  expect together([wreck, baler()]).all((_, schedule) => schedule.convention == :half_year)
+  expect alone(wreck).convention == :half_year
+}
+
+test "a disposal in a later year changes no convention" {
+  schedules = with_planter_sold(2027, 1).values()
+  expect schedules.all(schedule => schedule.convention == :half_year)
+  expect schedules[0].amounts == Map.of_pairs([(2026, 600_000), (2027, 600_000)])
 }

@@ -6,6 +6,10 @@ import depreciation { Cents, Convention, Machine, Method, Quarter }
 type NearYear = Int where 2025 <= it <= 2027
 type Period = Int where 1 <= it <= 9999 - 2027
 
+// A sale is dated from the purchase, so that it's never before it.
+type QuartersLater = Int where 0 <= it <= 4 * (9999 - 2027)
+data Sale { quarters_later: QuartersLater, proceeds: Cents }
+
 data Purchase {
   basis: Cents,
   salvage: Cents,
@@ -13,12 +17,20 @@ data Purchase {
   method: Method,
   year: NearYear,
   quarter: Quarter,
+  sale: Sale? = none,
 } where salvage <= Int.max_value() - basis
+
+// The year and the quarter in which the machine goes.
+fn date_of(sale: Sale, purchase: Purchase) -> (Int, Int) {
+  quarters = purchase.quarter - 1 + sale.quarters_later
+  (purchase.year + quarters / 4, quarters % 4 + 1)
+}
 
 fn model_convention(purchases: [Purchase], year: Int) -> Convention {
   var early: i128 = 0, late: i128 = 0
   for purchase in purchases {
     if purchase.year != year { continue }
+    if purchase.sale is some(sale) and date_of(sale, purchase).0 == year { continue }
     if purchase.quarter == 4 { late += purchase.basis } else { early += purchase.basis }
   }
 
@@ -29,8 +41,13 @@ fn nearest(numerator: i128, denominator: i128) -> i128 {
   (2 * numerator + denominator) / (2 * denominator)
 }
 
-fn model_amounts(purchase: Purchase, convention: Convention) -> List<(Int, i128)> {
-  start = if convention is :half_year { 12 } else { 6 * purchase.quarter - 3 }
+// The half month of its year at which a machine counts as coming or going.
+fn midpoint(convention: Convention, quarter: Int) -> Int {
+  if convention is :half_year { 12 } else { 6 * quarter - 3 }
+}
+
+fn kept_amounts(purchase: Purchase, convention: Convention) -> List<(Int, i128)> {
+  start = midpoint(convention, purchase.quarter)
   var half_months = Map<Int, Int>()
   for tick in start..start + 24 * purchase.period {
     half_months.increment(purchase.year + tick / 24)
@@ -57,11 +74,40 @@ fn model_amounts(purchase: Purchase, convention: Convention) -> List<(Int, i128)
   amounts
 }
 
+fn model_amounts(purchase: Purchase, convention: Convention) -> List<(Int, i128)> {
+  kept = kept_amounts(purchase, convention)
+  (sale_year, sale_quarter) = date_of(purchase.sale else return kept, purchase)
+  if sale_year == purchase.year { return [(sale_year, 0)] }
+
+  // These count the half months of the sale's year that are in the recovery period.
+  period_end = midpoint(convention, purchase.quarter) + 24 * purchase.period
+  var covered: i128 = 0, held: i128 = 0
+  for tick in 0..24 {
+    if 24 * (sale_year - purchase.year) + tick >= period_end { break }
+    covered += 1
+    if tick < midpoint(convention, sale_quarter) { held += 1 }
+  }
+
+  var amounts = List<(Int, i128)>()
+  for (year, amount) in kept {
+    if year < sale_year { amounts.push((year, amount)) }
+    if year == sale_year { amounts.push((year, nearest(amount * held, covered))) }
+  }
+
+  amounts
+}
+
+fn machine_of(purchase: Purchase) -> Machine {
+  Purchase { basis, salvage, period, method, year, quarter, sale: _ } = purchase
+  machine = Machine.new(basis + salvage, salvage, period, method, year, quarter)
+  sale = purchase.sale else return machine
+  (sale_year, sale_quarter) = date_of(sale, purchase)
+  machine.with_disposal(sale_year, sale_quarter, sale.proceeds)
+}
+
 fn expect_agreement(purchases: [Purchase]) {
   var machines = Map<Text, Machine>()
-  for index, Purchase { basis, salvage, period, method, year, quarter } in purchases {
-    machines["{index}"] = Machine.new(basis + salvage, salvage, period, method, year, quarter)
-  }
+  for index, purchase in purchases { machines["{index}"] = machine_of(purchase) }
 
   schedules = depreciation.schedules(machines)
   expect schedules.keys() == machines.keys()
@@ -81,7 +127,7 @@ test "any fleet's schedules agree with the model" (purchases: List<Purchase>) {
 // Tries a purchase beside another that outweighs it, and so decides the convention.
 fn expect_agreement_under(convention: Convention, purchase: Purchase) {
   quarter = if convention is :half_year { 1 } else { 4 }
-  decider = Purchase { ..purchase, basis: 2 * purchase.basis + 1, period: 1, quarter }
+  decider = Purchase { ..purchase, basis: 2 * purchase.basis + 1, period: 1, quarter, sale: none }
   expect model_convention([decider, purchase], purchase.year) == convention
   expect_agreement([decider, purchase])
 }
@@ -134,4 +180,26 @@ test "a period that ends in the last year agrees with the model, under both conv
     year: 2027,
     quarter: 3,
   })
+}
+
+// A generated sale seldom falls in the final year, which has a rule of its own.
+test "a sale in any quarter of a short period, or after it, agrees with the model" {
+  method = each(Method.all)
+  quarter = each(1..=4)
+  convention = each(Convention.all)
+  for period in 1..=4 {
+    for quarters_later in 0..4 * (period + 2) {
+      for basis in [0, 3, 28, 187_654_33, Int.max_value() / 3] {
+        expect_agreement_under(convention, Purchase {
+          basis,
+          salvage: 7,
+          period,
+          method,
+          year: 2026,
+          quarter,
+          sale: Sale { quarters_later, proceeds: 20 },
+        })
+      }
+    }
+  }
 }
