@@ -348,8 +348,7 @@ spec fn is_no_spike(machine: Machine, year: Int, amount: Int) -> Bool {
 
 // The depreciation accumulated by the end of a year.
 pub fn Schedule.accumulated_through(self, year: Int) -> Cents {
-  claim result
-    == @amounts.entry_list().sum(entry => if entry.key <= year { entry.value } else { 0 })
+  claim result == booked_through(self, year)
   claim result <= @machine.cost - @machine.salvage
   claim is_gone_by(@machine, min(year, @machine.year + @machine.recovery_years))
     or keeps_pace(@machine, year, result)
@@ -363,6 +362,10 @@ pub fn Schedule.accumulated_through(self, year: Int) -> Cents {
   total
 }
 
+spec fn booked_through(schedule: Schedule, year: Int) -> Int {
+  schedule.amounts.entry_list().sum(entry => if entry.key <= year { entry.value } else { 0 })
+}
+
 // Depreciation is never put off. For each whole year since the one in which the machine was placed
 // in service, an even share of the basis has been booked, apart from half a cent of rounding a
 // year.
@@ -371,6 +374,47 @@ spec fn keeps_pace(machine: Machine, year: Int, accumulated: Int) -> Bool {
   basis = machine.cost - machine.salvage
   whole_years < 0
     or machine.recovery_years * (2 * accumulated + whole_years + 1) >= 2 * basis * whole_years
+}
+
+// The book value at the end of a year. It's 0 if the machine hasn't come by then, or has gone.
+pub fn Schedule.book_value_at_end_of(self, year: Int) -> Cents {
+  claim result == value_on_books(self, year)
+
+  is_gone = @machine.disposal is some(disposal) and disposal.year <= year
+  if year < @machine.year or is_gone { 0 } else { @machine.cost - @accumulated_through(year) }
+}
+
+spec fn value_on_books(schedule: Schedule, year: Int) -> Int {
+  is_held = schedule.machine.year <= year and not is_gone_by(schedule.machine, year)
+  if is_held { schedule.machine.cost - booked_through(schedule, year) } else { 0 }
+}
+
+// What a disposal comes to. The gain is negative for a loss, and the recapture is the part of a
+// gain that only gives back depreciation.
+pub type Outcome {
+  pub readonly book_value: Cents,
+  pub readonly gain: Int,
+  pub readonly recapture: Cents,
+}
+
+// The book value at disposal, the gain and the recapture. A kept machine has none.
+pub fn Schedule.outcome(self) -> Outcome? {
+  spec depreciated = maps.sum(@amounts, amount => amount)
+
+  claim (result is none) == (@machine.disposal is none)
+  claim if result is some(outcome) and @machine.disposal is some(disposal) {
+    depreciated + outcome.book_value == @machine.cost
+      and outcome.gain == disposal.proceeds - outcome.book_value
+      and outcome.recapture == if outcome.gain < 0 { 0 } else { min(outcome.gain, depreciated) }
+  }
+
+  claim if result is some(outcome) { outcome.book_value >= @machine.salvage }
+
+  disposal = try @machine.disposal
+  accumulated = @accumulated_through(disposal.year)
+  book_value = @machine.cost - accumulated
+  gain = disposal.proceeds - book_value
+  Outcome { book_value, gain, recapture: min(max(gain, 0), accumulated) }
 }
 
 // A Schedule's own claims hold under either convention, and only `schedules` claims to choose the

@@ -73,12 +73,16 @@ test "mid-quarter holds a machine to the middle of the disposal's quarter" {
     == [100, 300, 500, 700]
 }
 
-test "in the final year, the share is of the part that the period covers, and at most all of it" {
-  [rig, mower] = together([
+// Both go in their final year: the rig before its recovery period runs out, and the mower after.
+fn with_rig_and_mower_scrapped() -> Map<Text, Schedule> {
+  together([
     plain(24_000_00, 3, 2026, 4).with_disposal(2029, 2, 0),
     plain(10_000_00, 3, 2026, 1).with_disposal(2029, 3, 0),
-  ]).values() else panic("two machines have two schedules")
+  ])
+}
 
+test "in the final year, the share is of the part that the period covers, and at most all of it" {
+  [rig, mower] = with_rig_and_mower_scrapped().values() else panic("there are two machines")
   expect rig.convention == :mid_quarter and mower.convention == :mid_quarter
   expect rig.amounts.values() == [100_000, 800_000, 800_000, 300_000]
   expect mower.amounts.values() == [291_667, 333_333, 333_333, 41_667]
@@ -116,4 +120,49 @@ test "a disposal in a later year changes no convention" {
   schedules = with_planter_sold(2027, 1).values()
   expect schedules.all(schedule => schedule.convention == :half_year)
   expect schedules[0].amounts == Map.of_pairs([(2026, 600_000), (2027, 600_000)])
+}
+
+// The book value at disposal, the gain and the recapture.
+fn figures(schedule: Schedule) -> (Int, Int, Int) {
+  outcome = schedule.outcome() else panic("the machine was disposed of")
+  (outcome.book_value, outcome.gain, outcome.recapture)
+}
+
+test "a gain is recaptured, up to all of the depreciation" {
+  expect figures(alone(baler().with_disposal(2028, 1, 15_000_00))) == (1_133_333, 366_667, 366_667)
+  expect figures(alone(baler().with_disposal(2032, 3, 30_000_00)))
+    == (300_000, 2_700_000, 2_500_000)
+}
+
+test "a loss is a negative gain, and has no recapture" {
+  expect figures(alone(tractor().with_disposal(2029, 3, 40_000_00))) == (4_809_129, -809_129, 0)
+  expect figures(with_planter_sold(2026, 3)["machine 0"]) == (6_000_000, -500_000, 0)
+}
+
+test "a machine that's scrapped loses just what hadn't been depreciated" {
+  expect with_rig_and_mower_scrapped().values().map(figures) == [(400_000, -400_000, 0), (0, 0, 0)]
+}
+
+test "the largest gain and the largest loss are exact" {
+  most = Int.max_value()
+  expect figures(alone(plain(most, 5, 2026, 1).with_disposal(2026, 1, 0))) == (most, -most, 0)
+  expect figures(alone(plain(most, 5, 2026, 1).with_disposal(2031, 1, most))) == (0, most, most)
+}
+
+test "a kept machine has no outcome" { expect alone(baler()).outcome() is none }
+
+fn book_values(machine: Machine, years: [Int]) -> List<Int> {
+  schedule = alone(machine)
+  years.map(year => schedule.book_value_at_end_of(year))
+}
+
+test "the book value is 0 before a machine comes, and from the year that it goes" {
+  expect book_values(baler().with_disposal(2028, 1, 15_000_00), [2025, 2026, 2027, 2028, 2029])
+    == [0, 2_383_333, 1_550_000, 0, 0]
+  expect book_values(baler().with_disposal(2026, 4, 0), [2025, 2026, 2027]) == [0, 0, 0]
+}
+
+test "a machine stays on the books at its salvage value for as long as it's held" {
+  expect book_values(baler().with_disposal(2032, 3, 30_000_00), [2031, 2032]) == [300_000, 0]
+  expect book_values(baler(), [Int.min_value(), 2040, Int.max_value()]) == [0, 300_000, 300_000]
 }
