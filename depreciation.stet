@@ -523,3 +523,123 @@ fn share(amount: Cents, part: Int, whole: Int) -> Cents {
 
   amount.mul_div(part, whole, :half_up) else never
 }
+
+// A year's totals. `additions` is the cost of the machines that were placed in service, and
+// `opening`, `disposed_of` and `closing` are book values.
+pub type Summary {
+  pub readonly opening: Int,
+  pub readonly additions: Int,
+  pub readonly depreciation: Int,
+  pub readonly disposed_of: Int,
+  pub readonly closing: Int,
+  pub readonly proceeds: Int,
+  pub readonly gain: Int,
+  pub readonly recapture: Int,
+}
+  // The books balance.
+  claim @opening + @additions - @depreciation - @disposed_of == @closing
+
+pub type TotalTooLarge {}
+
+TotalTooLarge is Shown {
+  fn text(self) -> Text { "one of the year's totals is too large" }
+}
+
+// Adds up the machines' own figures for one year, from what `schedules` returned.
+pub fn summary(books: Map<Text, Schedule>, year: Int) -> Summary fails TotalTooLarge {
+  spec opening = maps.sum(books, schedule => value_on_books(schedule, year - 1))
+  spec additions = maps.sum(books, schedule => cost_added(schedule, year))
+  spec depreciation = maps.sum(books, schedule => schedule.amounts.get(year) else 0)
+  spec disposed_of = maps.sum(books, schedule => value_disposed_of(schedule, year))
+  spec closing = maps.sum(books, schedule => value_on_books(schedule, year))
+  spec proceeds = maps.sum(books, schedule => proceeds_received(schedule, year))
+  spec gain = maps.sum(books, schedule => gain_made(schedule, year))
+  spec recapture = maps.sum(books, schedule => gain_recaptured(schedule, year))
+
+  claim succeeds
+    == (fits(opening)
+      and fits(additions)
+      and fits(depreciation)
+      and fits(disposed_of)
+      and fits(closing)
+      and fits(proceeds)
+      and fits(gain)
+      and fits(recapture))
+  claim if succeeds {
+    result == Summary {
+      opening,
+      additions,
+      depreciation,
+      disposed_of,
+      closing,
+      proceeds,
+      gain,
+      recapture,
+    }
+  }
+
+  Summary {
+    opening: total(books, schedule => schedule.opening_value(year)),
+    additions: total(books, schedule => if schedule.machine.year == year {
+      schedule.machine.cost
+    } else {
+      0
+    }),
+    depreciation: total(books, schedule => schedule.amount_in(year)),
+    disposed_of: total(books, schedule => schedule.outcome_in(year)?.book_value else 0),
+    closing: total(books, schedule => schedule.book_value_at_end_of(year)),
+    proceeds: total(books, schedule => schedule.machine.disposal_in(year)?.proceeds else 0),
+    gain: total(books, schedule => schedule.outcome_in(year)?.gain else 0),
+    recapture: total(books, schedule => schedule.outcome_in(year)?.recapture else 0),
+  }
+}
+
+// One year's closing value is the next one's opening value.
+pub proof fn years_join_up(books: Map<Text, Schedule>, year: Int) {
+  require year < Int.max_value()
+
+  claim if summary(books, year) returns earlier and summary(books, year + 1) returns later {
+    earlier.closing == later.opening
+  }
+}
+
+fn total(books: Map<Text, Schedule>, figure: fn(Schedule) -> Int) -> Int fails TotalTooLarge {
+  Int.of(maps.sum(books, figure)) else fail TotalTooLarge {}
+}
+
+fn Schedule.opening_value(self, year: Int) -> Cents {
+  if year > @machine.year { @book_value_at_end_of(year - 1) } else { 0 }
+}
+
+fn Machine.disposal_in(self, year: Int) -> Disposal? {
+  if @disposal?.year == year { @disposal } else { none }
+}
+
+fn Schedule.outcome_in(self, year: Int) -> Outcome? {
+  if @machine.disposal?.year == year { @outcome() } else { none }
+}
+
+spec fn fits(total: Int) -> Bool { Int.min_value() <= total <= Int.max_value() }
+
+spec fn cost_added(schedule: Schedule, year: Int) -> Int {
+  if schedule.machine.year == year { schedule.machine.cost } else { 0 }
+}
+
+spec fn value_disposed_of(schedule: Schedule, year: Int) -> Int {
+  if schedule.machine.disposal?.year != year { return 0 }
+  schedule.machine.cost - maps.sum(schedule.amounts, amount => amount)
+}
+
+spec fn proceeds_received(schedule: Schedule, year: Int) -> Int {
+  disposal = schedule.machine.disposal else return 0
+  if disposal.year == year { disposal.proceeds } else { 0 }
+}
+
+spec fn gain_made(schedule: Schedule, year: Int) -> Int {
+  proceeds_received(schedule, year) - value_disposed_of(schedule, year)
+}
+
+spec fn gain_recaptured(schedule: Schedule, year: Int) -> Int {
+  gain = gain_made(schedule, year)
+  if gain < 0 { 0 } else { min(gain, maps.sum(schedule.amounts, amount => amount)) }
+}

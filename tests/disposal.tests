@@ -1,5 +1,5 @@
-// Disposals, as the package's users see them.
-import depreciation { InvalidDisposal, Machine, Schedule }
+// Disposals and year-end summaries, as the package's users see them.
+import depreciation { InvalidDisposal, Machine, Schedule, Summary, TotalTooLarge, summary }
 
 fn baler() -> Machine { Machine.new(28_000_00, 3_000_00, 3, :straight_line, 2026, 2) }
 fn tractor() -> Machine { Machine.new(85_000_00, 0, 7, :declining_200, 2027, 4) }
@@ -165,4 +165,77 @@ test "the book value is 0 before a machine comes, and from the year that it goes
 test "a machine stays on the books at its salvage value for as long as it's held" {
   expect book_values(baler().with_disposal(2032, 3, 30_000_00), [2031, 2032]) == [300_000, 0]
   expect book_values(baler(), [Int.min_value(), 2040, Int.max_value()]) == [0, 300_000, 300_000]
+}
+
+// Opening, additions, depreciation, disposed of, closing, proceeds, gain and recapture.
+fn totals(books: Map<Text, Schedule>, year: Int) -> List<Int> {
+  Summary { opening, additions, depreciation, disposed_of, closing, proceeds, gain, recapture } =
+    summary(books, year)
+  [opening, additions, depreciation, disposed_of, closing, proceeds, gain, recapture]
+}
+
+const all_zero: List<Int> = List.filled(8, 0)
+
+test "a summary adds up each machine's own figures, so a loss doesn't lessen a recapture" {
+  books = together([
+    baler().with_disposal(2029, 1, 5_000_00),
+    tractor().with_disposal(2029, 3, 40_000_00),
+    Machine.new(200_000_00, 20_000_00, 5, :straight_line, 2029, 2),
+  ])
+
+  expect totals(books, 2029)
+    == [6_571_259, 20_000_000, 3_262_130, 5_109_129, 18_200_000, 4_500_000, -609_129, 200_000]
+  expect totals(books, 2030) == [18_200_000, 0, 3_600_000, 0, 14_600_000, 0, 0, 0]
+  expect totals(books, 2025) == all_zero
+}
+
+test "a machine that comes and goes in one year is both added and disposed of" {
+  expect totals(with_planter_sold(2026, 3), 2026)
+    == [0, 11_500_000, 437_500, 6_000_000, 5_062_500, 5_500_000, -500_000, 0]
+}
+
+test "a sale after the recovery period is in its own year's summary" {
+  books = together([baler().with_disposal(2032, 3, 30_000_00)])
+  expect totals(books, 2031) == [300_000, 0, 0, 0, 300_000, 0, 0, 0]
+  expect totals(books, 2032) == [300_000, 0, 0, 300_000, 0, 3_000_000, 2_700_000, 2_500_000]
+  expect totals(books, 2033) == all_zero
+}
+
+test "with no machines, every total is 0" { expect totals(together([]), 2026) == all_zero }
+
+test "any year has a summary" {
+  books = together([baler()])
+  expect totals(books, each(Int.min_value(), 0)) == all_zero
+  expect totals(books, each(10_000, Int.max_value())) == [300_000, 0, 0, 0, 300_000, 0, 0, 0]
+}
+
+test "a total that's too large refuses only its own year's summary" {
+  costly = plain(Int.max_value(), 5, 2026, 1)
+  books = together([costly, costly])
+  expect books.values().map(schedule => schedule.accumulated_through(2031))
+    == [Int.max_value(), Int.max_value()]
+  expect summary(books, 2026) fails TotalTooLarge {}
+  expect totals(books, 2032) == all_zero
+
+  _ = summary(books, 2026) catch refusal {
+    expect "{refusal}" == "one of the year's totals is too large"
+    return
+  }
+}
+
+test "one cent too many in the proceeds is refused, and isn't lost" {
+  most = Int.max_value()
+  sold = plain(10, 1, 2026, 1).with_disposal(2030, 1, most)
+  expect totals(together([sold]), 2030) == [0, 0, 0, 0, 0, most, most, 10]
+  expect summary(
+    together([sold, plain(10, 1, 2026, 1).with_disposal(2030, 1, 1)]),
+    2030,
+  ) fails TotalTooLarge {}
+}
+
+test "a summary is given if its eight totals fit, even when opening plus additions doesn't" {
+  most = Int.max_value()
+  traded = Machine.new(most, most, 5, :straight_line, 2026, 1).with_disposal(2027, 1, 0)
+  bought = Machine.new(most, most, 5, :straight_line, 2027, 1)
+  expect totals(together([traded, bought]), 2027) == [most, most, 0, most, most, 0, -most, 0]
 }

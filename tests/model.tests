@@ -1,6 +1,6 @@
 // Compares the package, as its users see it, with a plain model that walks through the recovery
 // period half a month at a time.
-import depreciation { Cents, Convention, Machine, Method, Quarter }
+import depreciation { Cents, Convention, Machine, Method, Quarter, Summary, TotalTooLarge }
 
 // There are few years so that machines often share one. The periods are all that those years allow.
 type NearYear = Int where 2025 <= it <= 2027
@@ -105,9 +105,14 @@ fn machine_of(purchase: Purchase) -> Machine {
   machine.with_disposal(sale_year, sale_quarter, sale.proceeds)
 }
 
-fn expect_agreement(purchases: [Purchase]) {
+fn fleet_of(purchases: [Purchase]) -> Map<Text, Machine> {
   var machines = Map<Text, Machine>()
   for index, purchase in purchases { machines["{index}"] = machine_of(purchase) }
+  machines
+}
+
+fn expect_agreement(purchases: [Purchase]) {
+  machines = fleet_of(purchases)
 
   schedules = depreciation.schedules(machines)
   expect schedules.keys() == machines.keys()
@@ -202,4 +207,75 @@ test "a sale in any quarter of a short period, or after it, agrees with the mode
       }
     }
   }
+}
+
+// Keeps each machine's account a year at a time, and adds one year's entries to the eight totals.
+fn model_totals(purchases: [Purchase], year: Int) -> [i128; 8] {
+  var totals: [i128; 8] = [0; 8]
+  for purchase in purchases {
+    cost = i128(purchase.basis) + purchase.salvage
+    amounts = Map.of_pairs(model_amounts(purchase, model_convention(purchases, purchase.year)))
+    var balance: i128 = 0
+    for now in purchase.year..=year {
+      opening = balance
+      added = if now == purchase.year { cost } else { 0 }
+      amount = amounts.get(now) else 0
+      balance += added - amount
+
+      var removed: i128 = 0, proceeds: i128 = 0, recapture: i128 = 0
+      if purchase.sale is some(sale) and date_of(sale, purchase).0 == now {
+        removed = balance
+        balance = 0
+        proceeds = sale.proceeds
+        recapture = max(min(proceeds, cost) - removed, 0)
+      }
+
+      if now < year { continue }
+      entries = [opening, added, amount, removed, balance, proceeds, proceeds - removed, recapture]
+      for index, entry in entries { totals[index] += entry }
+    }
+  }
+
+  totals
+}
+
+fn expect_summaries_agree(purchases: [Purchase], years: [Int]) {
+  books = depreciation.schedules(fleet_of(purchases))
+  for year in years {
+    expected = model_totals(purchases, year)
+    if expected.any(total => not Int.min_value() <= total <= Int.max_value()) {
+      expect depreciation.summary(books, year) fails TotalTooLarge {}
+      continue
+    }
+
+    Summary {
+      opening,
+      additions,
+      depreciation: amount,
+      disposed_of,
+      closing,
+      proceeds,
+      gain,
+      recapture,
+    } = depreciation.summary(books, year)
+
+    totals: [i128; 8] = [
+      opening,
+      additions,
+      amount,
+      disposed_of,
+      closing,
+      proceeds,
+      gain,
+      recapture,
+    ]
+    expect totals == expected
+  }
+}
+
+// The periods and the sales are near, so that a few years' summaries see all that happens.
+type NearPurchase = Purchase where it.period <= 6 and (it.sale?.quarters_later else 0) <= 32
+
+test "any fleet's summaries agree with the model" (purchases: List<NearPurchase>) {
+  expect_summaries_agree(purchases, List.filled_by(14, index => 2024 + index))
 }
