@@ -154,18 +154,16 @@ pub type Convention = half_year | mid_quarter
 pub fn convention_for(machines: Map<Text, Machine>, year: Int) -> Convention {
   claim (result is :mid_quarter) == is_back_loaded(machines, year)
 
-  total = maps.sum(machines, machine => counted_basis(machine, year))
-  last_quarter = maps.sum(machines, machine => {
-    if machine.quarter == 4 { counted_basis(machine, year) } else { 0 }
-  })
+  // With many years, `schedules` spends most of its time here, so one pass finds both sums.
+  var total: i128 = 0, last_quarter: i128 = 0
+  for _, machine in machines {
+    if machine.year != year or machine.comes_and_goes() { continue }
+    total += machine.basis()
+    if machine.quarter == 4 { last_quarter += machine.basis() }
+  }
 
   // Forty percent is two fifths. Dividing would lose the cent that can decide a close case.
   if 5 * last_quarter > 2 * total { :mid_quarter } else { :half_year }
-}
-
-// What a machine adds to a year's forty percent test.
-fn counted_basis(machine: Machine, year: Int) -> Cents {
-  if machine.year == year and not machine.comes_and_goes() { machine.basis() } else { 0 }
 }
 
 // Whether more than forty percent of a year's basis was placed in service in its last quarter.
