@@ -156,7 +156,12 @@ pub fn convention_for(machines: Map<Text, Machine>, year: Int) -> Convention {
 
   // With many years, `schedules` spends most of its time here, so one pass finds both sums.
   var total: i128 = 0, last_quarter: i128 = 0
-  for _, machine in machines {
+  for at in 0..machines.size {
+    invariant total == machines.entry_list()[..at].sum(entry => basis_counted(entry.value, year, 1))
+    invariant last_quarter
+      == machines.entry_list()[..at].sum(entry => basis_counted(entry.value, year, 4))
+
+    machine = machines.value_at(at)
     if machine.year != year or machine.comes_and_goes() { continue }
     total += machine.basis()
     if machine.quarter == 4 { last_quarter += machine.basis() }
@@ -175,10 +180,12 @@ pub spec fn is_back_loaded(machines: Map<Text, Machine>, year: Int) -> Bool {
 // The basis that was placed in service from the start of a quarter to the end of its year, and was
 // still held then.
 spec fn basis_placed(machines: Map<Text, Machine>, year: Int, from_quarter: Int) -> Int {
-  maps.sum(machines, machine => {
-    is_counted = machine.year == year and machine.quarter >= from_quarter
-    if is_counted and not is_gone_by(machine, year) { machine.cost - machine.salvage } else { 0 }
-  })
+  maps.sum(machines, machine => basis_counted(machine, year, from_quarter))
+}
+
+spec fn basis_counted(machine: Machine, year: Int, from_quarter: Int) -> Int {
+  is_counted = machine.year == year and machine.quarter >= from_quarter
+  if is_counted and not is_gone_by(machine, year) { machine.cost - machine.salvage } else { 0 }
 }
 
 // Whether the machine was disposed of in this year or an earlier one. A kept machine never was.
@@ -543,52 +550,43 @@ TotalTooLarge is Shown {
   fn text(self) -> Text { "one of the year's totals is too large" }
 }
 
+type Figure =
+  | opening
+  | additions
+  | depreciation
+  | disposed_of
+  | closing
+  | proceeds
+  | gain
+  | recapture
+
 // Adds up the machines' own figures for one year, from what `schedules` returned.
 pub fn summary(books: Map<Text, Schedule>, year: Int) -> Summary fails TotalTooLarge {
-  spec opening = maps.sum(books, schedule => value_on_books(schedule, year - 1))
-  spec additions = maps.sum(books, schedule => cost_added(schedule, year))
-  spec depreciation = maps.sum(books, schedule => schedule.amounts.get(year) else 0)
-  spec disposed_of = maps.sum(books, schedule => value_disposed_of(schedule, year))
-  spec closing = maps.sum(books, schedule => value_on_books(schedule, year))
-  spec proceeds = maps.sum(books, schedule => proceeds_received(schedule, year))
-  spec gain = maps.sum(books, schedule => gain_made(schedule, year))
-  spec recapture = maps.sum(books, schedule => gain_recaptured(schedule, year))
-
-  claim succeeds
-    == (fits(opening)
-      and fits(additions)
-      and fits(depreciation)
-      and fits(disposed_of)
-      and fits(closing)
-      and fits(proceeds)
-      and fits(gain)
-      and fits(recapture))
-  claim if succeeds {
-    result == Summary {
-      opening,
-      additions,
-      depreciation,
-      disposed_of,
-      closing,
-      proceeds,
-      gain,
-      recapture,
-    }
+  claim succeeds == every figure: Figure {
+    Int.min_value() <= exact_total(books, figure, year) <= Int.max_value()
   }
 
+  claim if succeeds {
+    result.opening == exact_total(books, :opening, year)
+      and result.additions == exact_total(books, :additions, year)
+      and result.depreciation == exact_total(books, :depreciation, year)
+      and result.disposed_of == exact_total(books, :disposed_of, year)
+      and result.closing == exact_total(books, :closing, year)
+      and result.proceeds == exact_total(books, :proceeds, year)
+      and result.gain == exact_total(books, :gain, year)
+      and result.recapture == exact_total(books, :recapture, year)
+  }
+
+  proof books_balance(books, year, books.size)
   Summary {
-    opening: total(books, schedule => schedule.opening_value(year)),
-    additions: total(books, schedule => if schedule.machine.year == year {
-      schedule.machine.cost
-    } else {
-      0
-    }),
-    depreciation: total(books, schedule => schedule.amount_in(year)),
-    disposed_of: total(books, schedule => schedule.outcome_in(year)?.book_value else 0),
-    closing: total(books, schedule => schedule.book_value_at_end_of(year)),
-    proceeds: total(books, schedule => schedule.machine.disposal_in(year)?.proceeds else 0),
-    gain: total(books, schedule => schedule.outcome_in(year)?.gain else 0),
-    recapture: total(books, schedule => schedule.outcome_in(year)?.recapture else 0),
+    opening: total(books, :opening, year),
+    additions: total(books, :additions, year),
+    depreciation: total(books, :depreciation, year),
+    disposed_of: total(books, :disposed_of, year),
+    closing: total(books, :closing, year),
+    proceeds: total(books, :proceeds, year),
+    gain: total(books, :gain, year),
+    recapture: total(books, :recapture, year),
   }
 }
 
@@ -599,45 +597,57 @@ pub proof fn years_join_up(books: Map<Text, Schedule>, year: Int) {
   claim if summary(books, year) returns earlier and summary(books, year + 1) returns later {
     earlier.closing == later.opening
   }
+
+  sum_same(
+    books.entry_list(),
+    entry => own_figure(entry.value, :closing, year),
+    entry => own_figure(entry.value, :opening, year + 1),
+  )
 }
 
-fn total(books: Map<Text, Schedule>, figure: fn(Schedule) -> Int) -> Int fails TotalTooLarge {
-  Int.of(maps.sum(books, figure)) else fail TotalTooLarge {}
+fn total(books: Map<Text, Schedule>, figure: Figure, year: Int) -> Int fails TotalTooLarge {
+  claim succeeds == (Int.min_value() <= exact_total(books, figure, year) <= Int.max_value())
+  claim if succeeds { result == exact_total(books, figure, year) }
+
+  Int.of(maps.sum(books, schedule => schedule.figure_for(figure, year))) else fail TotalTooLarge {}
 }
 
-fn Schedule.opening_value(self, year: Int) -> Cents {
-  if year > @machine.year { @book_value_at_end_of(year - 1) } else { 0 }
+spec fn exact_total(books: Map<Text, Schedule>, figure: Figure, year: Int) -> Int {
+  books.entry_list().sum(entry => own_figure(entry.value, figure, year))
 }
 
-fn Machine.disposal_in(self, year: Int) -> Disposal? {
-  if @disposal?.year == year { @disposal } else { none }
+// What one machine adds to a year's total.
+fn Schedule.figure_for(self, figure: Figure, year: Int) -> Int {
+  claim result == own_figure(self, figure, year)
+
+  goes = @machine.disposal?.year == year
+  match figure {
+    :opening => if year > @machine.year { @book_value_at_end_of(year - 1) } else { 0 }
+    :additions => if year == @machine.year { @machine.cost } else { 0 }
+    :depreciation => @amount_in(year)
+    :closing => @book_value_at_end_of(year)
+    :disposed_of if goes and @outcome() is some(outcome) => outcome.book_value
+    :proceeds if goes and @machine.disposal is some(disposal) => disposal.proceeds
+    :gain if goes and @outcome() is some(outcome) => outcome.gain
+    :recapture if goes and @outcome() is some(outcome) => outcome.recapture
+    :disposed_of | :proceeds | :gain | :recapture => 0
+  }
 }
 
-fn Schedule.outcome_in(self, year: Int) -> Outcome? {
-  if @machine.disposal?.year == year { @outcome() } else { none }
-}
-
-spec fn fits(total: Int) -> Bool { Int.min_value() <= total <= Int.max_value() }
-
-spec fn cost_added(schedule: Schedule, year: Int) -> Int {
-  if schedule.machine.year == year { schedule.machine.cost } else { 0 }
-}
-
-spec fn value_disposed_of(schedule: Schedule, year: Int) -> Int {
-  if schedule.machine.disposal?.year != year { return 0 }
-  schedule.machine.cost - maps.sum(schedule.amounts, amount => amount)
-}
-
-spec fn proceeds_received(schedule: Schedule, year: Int) -> Int {
-  disposal = schedule.machine.disposal else return 0
-  if disposal.year == year { disposal.proceeds } else { 0 }
-}
-
-spec fn gain_made(schedule: Schedule, year: Int) -> Int {
-  proceeds_received(schedule, year) - value_disposed_of(schedule, year)
-}
-
-spec fn gain_recaptured(schedule: Schedule, year: Int) -> Int {
-  gain = gain_made(schedule, year)
-  if gain < 0 { 0 } else { min(gain, maps.sum(schedule.amounts, amount => amount)) }
+spec fn own_figure(schedule: Schedule, figure: Figure, year: Int) -> Int {
+  machine = schedule.machine
+  goes = machine.disposal?.year == year
+  depreciated = maps.sum(schedule.amounts, amount => amount)
+  removed = if goes { machine.cost - depreciated } else { 0 }
+  proceeds = if goes and machine.disposal is some(disposal) { disposal.proceeds } else { 0 }
+  match figure {
+    :opening => value_on_books(schedule, year - 1)
+    :additions => if year == machine.year { machine.cost } else { 0 }
+    :depreciation => schedule.amounts.get(year) else 0
+    :disposed_of => removed
+    :closing => value_on_books(schedule, year)
+    :proceeds => proceeds
+    :gain => proceeds - removed
+    :recapture => if proceeds < removed { 0 } else { min(proceeds - removed, depreciated) }
+  }
 }

@@ -122,6 +122,7 @@ proof fn schedule_has_no_spike(schedule: Schedule, year: Int) {
 // Of the first `count` amounts, those up to `year` add up to what's gone from the basis by then.
 proof fn booked_so_far(schedule: Schedule, year: Int, count: Int) {
   require 0 <= count <= schedule.amounts.size
+  require not is_gone_by(schedule.machine, min(year, last_booked_year(schedule.machine)))
   decreases count
 
   spec machine = schedule.machine
@@ -141,17 +142,78 @@ proof fn booked_so_far(schedule: Schedule, year: Int, count: Int) {
 
 proof fn schedule_keeps_pace(schedule: Schedule, year: Int) {
   spec machine = schedule.machine
-  spec booked =
-    schedule.amounts.entry_list().sum(entry => if entry.key <= year { entry.value } else { 0 })
+  spec is_cut_short = is_gone_by(machine, min(year, machine.year + machine.recovery_years))
 
-  claim keeps_pace(machine, year, booked)
+  claim is_cut_short or keeps_pace(machine, year, booked_through(schedule, year))
 
-  if year >= machine.year {
+  if year >= machine.year and not is_cut_short {
     booked_so_far(schedule, year, schedule.amounts.size)
     left_fits_time_left(
       machine,
       schedule.convention,
       min(year, machine.year + machine.recovery_years) + 1,
     )
+    prove schedule.amounts.size == last_booked_year(machine) + 1 - machine.year
+    prove booked_through(schedule, year)
+      == machine.cost
+        - machine.salvage
+        - basis_left(
+          machine,
+          schedule.convention,
+          min(year, machine.year + machine.recovery_years) + 1,
+        )
+  }
+}
+
+// Among the first `count` amounts, a year adds just its own to those of the years before it.
+proof fn booked_in_one_year(schedule: Schedule, year: Int, count: Int) {
+  require 0 <= count <= schedule.amounts.size
+  decreases count
+
+  spec entries = schedule.amounts.entry_list()[..count]
+  spec through = entries.sum(entry => if entry.key <= year { entry.value } else { 0 })
+  spec before = entries.sum(entry => if entry.key <= year - 1 { entry.value } else { 0 })
+  spec is_among = schedule.machine.year <= year < schedule.machine.year + count
+
+  claim through == before + if is_among { schedule.amounts.get(year) else 0 } else { 0 }
+  claim year > schedule.machine.year or before == 0
+
+  if count > 0 {
+    booked_in_one_year(schedule, year, count - 1)
+    prove schedule.amounts.entry_list()[count - 1].key == schedule.amounts.keys()[count - 1]
+  }
+}
+
+proof fn machine_balances(schedule: Schedule, year: Int) {
+  claim own_figure(schedule, :opening, year)
+      + own_figure(schedule, :additions, year)
+      - own_figure(schedule, :depreciation, year)
+      - own_figure(schedule, :disposed_of, year)
+    == own_figure(schedule, :closing, year)
+
+  booked_in_one_year(schedule, year, schedule.amounts.size)
+  prove booked_through(schedule, year)
+    == booked_through(schedule, year - 1) + (schedule.amounts.get(year) else 0)
+  prove if is_gone_by(schedule.machine, year) {
+    booked_through(schedule, year) == maps.sum(schedule.amounts, amount => amount)
+  }
+}
+
+// The totals of the first `count` machines balance, since each machine's own figures do.
+proof fn books_balance(books: Map<Text, Schedule>, year: Int, count: Int) {
+  require 0 <= count <= books.size
+  decreases count
+
+  spec entries = books.entry_list()[..count]
+
+  claim entries.sum(entry => own_figure(entry.value, :opening, year))
+      + entries.sum(entry => own_figure(entry.value, :additions, year))
+      - entries.sum(entry => own_figure(entry.value, :depreciation, year))
+      - entries.sum(entry => own_figure(entry.value, :disposed_of, year))
+    == entries.sum(entry => own_figure(entry.value, :closing, year))
+
+  if count > 0 {
+    books_balance(books, year, count - 1)
+    machine_balances(books.entry_list()[count - 1].value, year)
   }
 }
