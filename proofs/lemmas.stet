@@ -192,11 +192,6 @@ proof fn machine_balances(schedule: Schedule, year: Int) {
     == own_figure(schedule, :closing, year)
 
   booked_in_one_year(schedule, year, schedule.amounts.size)
-  prove booked_through(schedule, year)
-    == booked_through(schedule, year - 1) + (schedule.amounts.get(year) else 0)
-  prove if is_gone_by(schedule.machine, year) {
-    booked_through(schedule, year) == maps.sum(schedule.amounts, amount => amount)
-  }
 }
 
 // The totals of the first `count` machines balance, since each machine's own figures do.
