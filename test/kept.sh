@@ -1,0 +1,46 @@
+#!/bin/sh
+# A program that was written before there were disposals still builds, and still proves its own
+# claims from the package's.
+set -eu
+
+package=$PWD
+program=$(mktemp -d)
+trap 'rm -rf "$program"' EXIT
+cd "$program"
+stet new . tool empty
+stet add "$package" farm/depreciation
+
+cat > src/main.stet <<'END'
+import maps
+import farm/depreciation { InvalidMachine, Machine, Schedule }
+
+fn schedule_for(cost: Int, salvage: Int, years: Int, quarter: Int) -> Schedule fails InvalidMachine {
+  claim if succeeds {
+    maps.sum(result.amounts, amount => amount) == cost - salvage
+      and result.amounts.keys() == range_list(2026, 2026 + years + 1)
+  }
+
+  var machines = Map<Text, Machine>()
+  machines["baler"] = Machine.new(cost, salvage, years, :declining_200, 2026, quarter)
+  depreciation.schedules(machines)["baler"]
+}
+
+// This has no `else`, so it wouldn't build if there were a new reason.
+fn is_about_money(reason: InvalidMachine) -> Bool {
+  match reason {
+    :negative_cost | :negative_salvage | :salvage_above_cost => true
+    :no_such_year | :no_such_quarter => false
+    :recovery_period_too_short | :recovery_period_too_long => false
+  }
+}
+
+fn main() {
+  schedule = schedule_for(1000, 100, 3, 4)
+  Schedule { machine, convention, amounts } = schedule
+  is_same = machine == Machine.new(1000, 100, 3, :declining_200, 2026, 4)
+  Console.print("{convention} {amounts.values()} {is_same} {is_about_money(:negative_cost)}")
+}
+END
+
+stet prove
+test "$(stet run src/main.stet)" = "mid_quarter [83, 611, 204, 2] true true"
