@@ -1,5 +1,5 @@
 # depreciation
-A Stet package that works out yearly depreciation schedules for farm machinery, in whole cents. It chooses each year's convention, rounds each amount to the cent, and gives the final year whatever remains, so that a schedule adds up exactly to the machine's *basis*, which is its cost minus its salvage value.
+A Stet package that works out yearly depreciation schedules for farm machinery, in whole cents. It chooses each year's convention, rounds each amount to the cent, and gives the final year whatever remains, so that a schedule adds up exactly to the machine's *basis*, which is its cost minus its salvage value. It also works out the last year and the gain of a machine that's sold or scrapped, and the farm's year-end totals.
 
 Add it to your program, where DIR is this folder:
 
@@ -39,13 +39,64 @@ That prints:
 
 **Pass all of a year's machines in one call, each under a name of its own,** since they decide that year's convention together. `maps.insert` fails if a name is taken, where `machines[name] = …` would silently replace the earlier machine. If your names can repeat, use asset numbers. Machines of different years can go in the same call. demo/main.stet is a longer example.
 
+## A sale and a year-end summary
+`with_disposal` returns the machine with its sale, trade-in or wreck recorded. Pass that in place of the original, and go on passing it in later years, since it still helps to decide the convention of the year that it came.
+
+```stet
+import maps
+import farm/depreciation { Machine }
+
+fn main() {
+  baler = Machine.new(
+    cost: 28_000_00,
+    salvage: 3_000_00,
+    recovery_years: 3,
+    method: :straight_line,
+    year: 2026,
+    quarter: 2,
+  )
+  sold = baler.with_disposal(year: 2028, quarter: 1, proceeds: 15_000_00)
+
+  var machines = Map<Text, Machine>()
+  maps.insert(edit machines, "baler", sold)
+  books = depreciation.schedules(machines)
+
+  for name, schedule in books {
+    Console.print("{name}: {schedule.amounts.values()}")
+    if schedule.outcome() is some(sale) {
+      Console.print("book value {sale.book_value}, gain {sale.gain}, recapture {sale.recapture}")
+    }
+  }
+
+  totals = depreciation.summary(books, 2028)
+  Console.print("2028: opening {totals.opening}, additions {totals.additions}")
+  Console.print("depreciation {totals.depreciation}, disposed of {totals.disposed_of}")
+  Console.print("closing {totals.closing}")
+  Console.print("proceeds {totals.proceeds}, gain {totals.gain}, recapture {totals.recapture}")
+}
+```
+
+That prints:
+
+    baler: [416667, 833333, 416667]
+    book value 1133333, gain 366667, recapture 366667
+    2028: opening 1550000, additions 0
+    depreciation 416667, disposed of 1133333
+    closing 0
+    proceeds 1500000, gain 366667, recapture 366667
+
+## The calls
 | Call | What it does |
 |-|-|
 | `Machine.new(…)` | Takes a machine's figures, with the tax year and quarter in which it was placed in service. If one is impossible, it fails with an `InvalidMachine` that says which. |
+| `machine.with_disposal(year, quarter, proceeds)` | Returns the machine with that `disposal`. If the disposal is impossible, or the machine already has one, it fails with an `InvalidDisposal` that says which. |
 | `schedules(machines)` | Returns each machine's `Schedule`, which has its `machine`, its `convention` and its `amounts` by year. |
 | `convention_for(machines, year)` | Returns `:half_year` or `:mid_quarter`. |
 | `schedule.amount_in(year)` | Returns one year's depreciation, or 0 outside the schedule. |
 | `schedule.accumulated_through(year)` | Returns the depreciation up to the end of that year. |
+| `schedule.book_value_at_end_of(year)` | Returns the cost minus the accumulated depreciation, but 0 before the year placed in service, and 0 from the year of disposal on. |
+| `schedule.outcome()` | Returns a disposed machine's `book_value` at disposal, its `gain` and its `recapture`, or none for a kept machine. |
+| `summary(books, year)` | Takes what `schedules` returned, and returns the year's `opening`, `additions`, `depreciation`, `disposed_of`, `closing`, `proceeds`, `gain` and `recapture`. If one of those doesn't fit in an Int, it fails with `TotalTooLarge`. |
 
 ## How the amounts are worked out
 The half-year convention starts the recovery period in the middle of the year, and mid-quarter starts it in the middle of the machine's quarter. So a period of five years has six amounts.
@@ -53,20 +104,32 @@ The half-year convention starts the recovery period in the middle of the year, a
 - `:straight_line` spreads the basis evenly over the period.
 - `:declining_150` and `:declining_200` take 150% or 200% of the straight-line rate from each year's opening book value. If spreading the remaining basis over the remaining time gives more, they take that. They stop at the salvage value.
 
+A disposal ends the schedule, and earlier years keep their amounts.
+
+- The machine is held to the middle of the year under half-year, or to the middle of the disposal's quarter under mid-quarter. So that year gets 4/8 of its amount, or 1/8, 3/8, 5/8 or 7/8, to the nearest cent.
+- In the recovery period's final year, the share is the time held divided by the part of the year that the period covers, and at most the whole amount. A disposal in a later year changes no amount.
+- A machine that comes and goes in one tax year gets a single 0, and is left out of that year's forty percent test.
+- The book value at disposal is the cost minus all of the depreciation. The gain is the proceeds minus that, and is negative for a loss. The recapture is the smaller of the gain and all of the depreciation, or 0 for a loss.
+
 ## What's proved
-- A machine's yearly amounts add up exactly to its basis.
+- A kept machine's yearly amounts add up exactly to its basis. A disposed machine's amounts and its book value at disposal add up exactly to its cost, and that value is never below salvage.
 - No year's amount is negative, and accumulated depreciation never exceeds the basis.
 - `amount_in` returns the schedule's amount for that year, and `accumulated_through` returns the sum of its amounts up to that year.
-- A machine gets the mid-quarter convention exactly when more than forty percent of its year's basis, among the machines passed in, was placed in service in the last quarter. Only `schedules` can call the function that works out a schedule, so no caller can pick a convention.
-- Every year but the last gets the amount that the convention and the method call for, to the nearest cent and no more than what's left of the basis. The last gets whatever remains. That holds for every recovery period.
-- In a period of n years, at least k/n of the basis is booked once k of them have followed the first year, so it isn't left to the end. No year takes more than 2/n of the cost. Both allow half a cent of rounding for each year so far.
-- Every machine gets its own schedule, with an amount for each year that its recovery period touches and for no other. The schedules come in the order given, and their amounts in order of year.
-- `Machine.new` accepts exactly the valid figures, and keeps them as given. The reason that it gives for a refusal is true of the figures.
-- Every call ends, and none panics, unless memory runs out. No cost is large enough to overflow the arithmetic.
+- A machine gets the mid-quarter convention exactly when more than forty percent of its year's basis, among the machines passed in, was placed in service in the last quarter. Those that came and went in that year count on neither side. Only `schedules` can call the function that works out a schedule, so no caller can pick a convention.
+- Every year of the recovery period but the last gets the amount that the convention and the method call for, to the nearest cent and no more than what's left of the basis. The last gets whatever remains. That holds for every recovery period. The one exception is the year of disposal, which gets the share of that amount that's given above, and never more than the whole.
+- In a period of n years, at least k/n of the basis is booked once k of them have followed the first year, so it isn't left to the end. That holds for each year that ends with the machine still held. No year takes more than 2/n of the cost. Both allow half a cent of rounding for each year so far.
+- Every machine gets its own schedule, with an amount for each year that its recovery period touches, up to any year of disposal, and for no other. The schedules come in the order given, and their amounts in order of year.
+- Book values, gain and recapture are as given above, and a machine has an outcome exactly when it has a disposal.
+- Each of a summary's eight totals is the exact sum of the machines' own figures. A summary is refused exactly when one of those doesn't fit in an Int.
+- In every summary, opening plus additions, minus depreciation and book value disposed of, is exactly the closing value. That is the opening value of the next year's summary of the same schedules.
+- `Machine.new` and `with_disposal` accept exactly the valid figures, and keep them as given. The reason that they give for a refusal is true of the figures. A machine from `Machine.new` is kept.
+- Every call ends, and none panics, unless memory runs out. No cost or proceeds are large enough to overflow the arithmetic.
 
 ## Where the proofs stop
-- They show that the amounts follow the rules above, and not that those rules are the tax law's. That's only tested, against nine rows of US tax percentages for declining balance over 3, 5 and 7 years. Those rows were written from memory, and straight line isn't compared with any. Since the package uses exact rates, its amounts can differ from those that a table's rounded percentages give.
-- The package sees only the map that you pass. It can't tell that you left one of a year's machines out, or replaced one with another of the same name. Either can change that year's convention.
-- The wording of a refusal, the example above and what the demo prints are only tested.
+- They show that the amounts follow the rules above, and not that those rules are the tax law's. That's only tested, against nine rows of US tax percentages for declining balance over 3, 5 and 7 years. Those rows were written from memory, and neither straight line nor a disposal is compared with any. Since the package uses exact rates, its amounts can differ from those that a table's rounded percentages give.
+- The package sees only the map that you pass. It can't tell that you left one of a year's machines out, or replaced one with another of the same name. Either can change that year's convention. In the same way, a summary covers only the schedules that you pass.
+- The wording of a refusal, the examples above and what the demo prints are only tested.
 
-The tests also compare schedules with a plain model, for every period of up to 100 years and for some of up to 7,972. No rule is left to be checked at run time, apart from `Machine.new`'s checks of your figures.
+The tests also compare schedules with a plain model, for every period of up to 100 years and for some of up to 7,972. They do the same for disposals and summaries. No rule is left to be checked at run time, apart from the checks of your figures and of a total's size.
+
+Any Machine may have a disposal. So if you prove claims of your own about a Machine or a Schedule that's passed to you, and they only hold for a kept machine, require that its `disposal is none`.
