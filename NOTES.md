@@ -1,21 +1,22 @@
 # Notes
 
 ## Open questions about the spec
-- **Should a second disposal of one machine be refused, or replace the first?** The ticket allows one, and doesn't list a refusal for another. We refuse it, so that a sale is never lost without a word. To correct a disposal, record it afresh on the machine as it was.
-- **Does "needs no change" cover code that's about every possible Machine or Schedule?** We take it to cover every call, answer and failure, and every guarantee about a machine that's kept. But any Machine may now have a disposal, so two kinds of code need a small edit. A pattern that lists all of a Machine's fields needs `..`. A caller's own proof about a Machine or a Schedule that it's handed, such as that the amounts add up to the basis, has to say that the machine is kept. The compiler points to both. Avoiding them would take a second kind of machine and schedule, each with its own calls.
+- **What should happen when a bonus would take a machine below its salvage value?** The ticket makes the bonus a percentage of the cost, but that can be more than the basis, which rules 1 to 3 forbid. We keep those rules, and stop the bonus at the basis. So a 100% bonus on a $28,000 baler with $3,000 of salvage is $25,000, its later years get 0, and the schedule gives $25,000 as the bonus taken. We could refuse such a percentage instead, but the ticket only refuses those below 0 or above 100.
 
 ## Rules that must always hold
 1. A kept machine's yearly amounts add up exactly to its basis, which is its cost minus its salvage value. A disposed machine's amounts and its book value at disposal add up exactly to its cost, and that value is never below salvage.
 2. No year's amount is negative.
 3. Accumulated depreciation never exceeds cost minus salvage.
-4. A year's machines all get the mid-quarter convention when more than forty percent of that year's basis was placed in service in its last quarter. Otherwise they all get the half-year convention. A machine that comes and goes in one tax year is left out of both sides of that test.
+4. A year's machines all get the mid-quarter convention when more than forty percent of that year's basis was placed in service in its last quarter. Otherwise they all get the half-year convention. A machine that comes and goes in one tax year is left out of both sides of that test. The test is made before any bonus.
 5. Every machine gets a schedule, which starts in the year it was placed in service. It ends when its recovery period does, or in the year of disposal if that's earlier.
-6. Every year of the recovery period but the last gets its method's amount, rounded to the cent, and the last gets whatever remains. The year of disposal gets only the share of that for which the machine was held, and never more than the whole. It gets 0 if the machine came in that same year.
+6. Every year of the recovery period but the last gets its method's amount, rounded to the cent, and the last gets whatever remains. The year of disposal gets only the share of that for which the machine was held, and never more than the whole. It gets 0 if the machine came in that same year. With a bonus, those are the amounts of a machine whose cost is lower by the bonus, and the first year gets the bonus as well.
 7. A book value at the end of a year is cost minus accumulated depreciation, but 0 before the year placed in service, and 0 from the year of disposal on.
 8. Gain is proceeds minus book value at disposal. Recapture is the smaller of the gain and all of the machine's depreciation, or 0 for a loss.
 9. Each of a summary's eight totals is the exact sum of the machines' own figures. If one doesn't fit in an Int, the summary is refused.
 10. In every summary, opening plus additions, minus depreciation and book value disposed of, is exactly the closing value, which is the next year's opening value.
-11. A program that records no disposal needs no change, gets the same answers, and keeps every guarantee that it had before there were disposals.
+11. A program that records no disposal, or gives no bonus, needs no change for that feature. That covers every call, answer, failure and guarantee of a machine that doesn't use it. Two small edits are allowed: a pattern that lists all of a Machine's fields needs `..`, and a caller's own proof about a Machine or a Schedule that it's handed may have to say that the machine is kept, or has no bonus.
+12. A bonus is its percentage of the machine's cost, to the nearest cent, whatever the convention and the quarter. It's never more than the basis, and it's 0 for a machine that comes and goes in one tax year. It counts as depreciation everywhere, and additions still show the whole cost.
+13. A bonus changes no convention, and no other machine's schedule.
 
 ## Other rules that a user would notice
 - Half a cent rounds up.
@@ -24,6 +25,7 @@
 - A year with no basis gets the half-year convention. So does one whose machines all came and went in it.
 - A machine is refused if its cost or salvage value is negative, its salvage value is above its cost, its quarter isn't 1 to 4, or its recovery period is under a year. Recovery periods are whole years.
 - A disposal is refused if the machine already has one, its proceeds are negative, its year isn't 1 to 9999, its quarter isn't 1 to 4, or it's before the quarter in which the machine was placed in service. If several apply, the reason is the first of those.
+- A bonus is refused if its percentage is below 0 or above 100. A later percentage replaces an earlier one, and it makes no difference whether a bonus or a disposal is recorded first.
 - Every year of a schedule has to be from 1 to 9999, which keeps a mistyped recovery period from filling the memory. A book value or a summary can be asked for any year, even outside those.
 - Schedules come back in the order that the machines were given, and each one's amounts are in order of year.
-- Every tax year is twelve months long. There are no short years or first-year bonuses, and a trade-in is a disposal like any other.
+- Every tax year is twelve months long. There are no short years, and a trade-in is a disposal like any other.
