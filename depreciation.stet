@@ -17,6 +17,7 @@ const last_year = 9999
 pub type Cents = Int where it >= 0
 pub type Year = Int where 1 <= it <= last_year
 pub type Quarter = Int where 1 <= it <= 4
+pub type Percent = Int where 0 <= it <= 100
 
 // The declining methods take 150% or 200% of the straight-line rate from the book value, and switch
 // to straight line once that gives more.
@@ -30,7 +31,7 @@ pub type Disposal {
 }
 
 // The year and the quarter are the tax year's in which the machine was placed in service. A machine
-// that's kept has no disposal.
+// that's kept has no disposal, and one without a bonus has a `bonus_percent` of 0.
 pub type Machine {
   pub readonly cost: Cents,
   pub readonly salvage: Cents,
@@ -39,6 +40,7 @@ pub type Machine {
   pub readonly year: Year,
   pub readonly quarter: Quarter,
   pub readonly disposal: Disposal?,
+  pub readonly bonus_percent: Percent,
 } where salvage <= cost and 1 <= recovery_years <= last_year - year
   claim if @disposal is some(disposal) {
     4 * disposal.year + disposal.quarter >= 4 * @year + @quarter
@@ -70,7 +72,16 @@ pub fn Machine.new(
   claim succeeds
     == (0 <= salvage <= cost and 1 <= quarter <= 4 and 1 <= year < year + recovery_years <= 9999)
   claim if succeeds {
-    result == Machine { cost, salvage, recovery_years, method, year, quarter, disposal: none }
+    result == Machine {
+      cost,
+      salvage,
+      recovery_years,
+      method,
+      year,
+      quarter,
+      disposal: none,
+      bonus_percent: 0,
+    }
   }
 
   // A refusal never sends the bookkeeper to the wrong figure.
@@ -90,7 +101,7 @@ pub fn Machine.new(
   if recovery_years < 1 { fail :recovery_period_too_short }
   if recovery_years > last_year - year { fail :recovery_period_too_long }
 
-  Machine { cost, salvage, recovery_years, method, year, quarter, disposal: none }
+  Machine { cost, salvage, recovery_years, method, year, quarter, disposal: none, bonus_percent: 0 }
 }
 
 pub table InvalidDisposal | reason: Str {
@@ -136,7 +147,31 @@ pub fn Machine.with_disposal(self, year: Int, quarter: Int, proceeds: Int) -> Ma
   Machine { ..self, disposal: Disposal { year, quarter, proceeds } }
 }
 
-// The amount to be depreciated.
+pub table InvalidBonus | reason: Str {
+  negative_percent     | "the bonus is below 0%"
+  percent_above_100    | "the bonus is above 100%"
+}
+
+InvalidBonus is Shown {
+  fn text(self) -> Text { @reason }
+}
+
+// Returns the machine with a first-year bonus of that percentage of its cost, to be passed in place
+// of this one. It replaces any earlier percentage.
+pub fn Machine.with_bonus(self, percent: Int) -> Machine fails InvalidBonus {
+  claim succeeds == (0 <= percent <= 100)
+  claim if succeeds { result == Machine { ..self, bonus_percent: percent } }
+
+  claim if fails :negative_percent { percent < 0 }
+  claim if fails :percent_above_100 { percent > 100 }
+
+  if percent < 0 { fail :negative_percent }
+  if percent > 100 { fail :percent_above_100 }
+
+  Machine { ..self, bonus_percent: percent }
+}
+
+// The amount to be depreciated, including any bonus.
 pub fn Machine.basis(self) -> Cents {
   claim result == @cost - @salvage
 
