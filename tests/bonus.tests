@@ -1,7 +1,6 @@
 // First-year bonuses, as the package's users see them.
-import depreciation { InvalidBonus, Machine }
-
-fn baler() -> Machine { Machine.new(28_000_00, 3_000_00, 3, :straight_line, 2026, 2) }
+import depreciation { InvalidBonus }
+import ./helpers { baler }
 
 test "a percentage from 0 to 100 is kept as it was given" {
   expect baler().bonus_percent == 0

@@ -1,21 +1,6 @@
 // Disposals and year-end summaries, as the package's users see them.
-import depreciation { InvalidDisposal, Machine, Schedule, Summary, TotalTooLarge, summary }
-
-fn baler() -> Machine { Machine.new(28_000_00, 3_000_00, 3, :straight_line, 2026, 2) }
-fn tractor() -> Machine { Machine.new(85_000_00, 0, 7, :declining_200, 2027, 4) }
-
-// A machine that's depreciated in a straight line, and has no salvage value.
-fn plain(cost: Int, recovery_years: Int, year: Int, quarter: Int) -> Machine {
-  Machine.new(cost, 0, recovery_years, :straight_line, year, quarter)
-}
-
-fn together(machines: [Machine]) -> Map<Text, Schedule> {
-  var by_name = Map<Text, Machine>()
-  for index, machine in machines { by_name["machine {index}"] = machine }
-  depreciation.schedules(by_name)
-}
-
-fn alone(machine: Machine) -> Schedule { together([machine])["machine 0"] }
+import depreciation { InvalidDisposal, Machine, Schedule, TotalTooLarge, summary }
+import ./helpers { alone, baler, figures, plain, together, totals, tractor }
 
 test "a disposal is kept as it was given" {
   expect baler().disposal is none
@@ -122,12 +107,6 @@ test "a disposal in a later year changes no convention" {
   expect schedules[0].amounts == Map.of_pairs([(2026, 600_000), (2027, 600_000)])
 }
 
-// The book value at disposal, the gain and the recapture.
-fn figures(schedule: Schedule) -> (Int, Int, Int) {
-  outcome = schedule.outcome() else panic("the machine was disposed of")
-  (outcome.book_value, outcome.gain, outcome.recapture)
-}
-
 test "a gain is recaptured, up to all of the depreciation" {
   expect figures(alone(baler().with_disposal(2028, 1, 15_000_00))) == (1_133_333, 366_667, 366_667)
   expect figures(alone(baler().with_disposal(2032, 3, 30_000_00)))
@@ -165,13 +144,6 @@ test "the book value is 0 before a machine comes, and from the year that it goes
 test "a machine stays on the books at its salvage value for as long as it's held" {
   expect book_values(baler().with_disposal(2032, 3, 30_000_00), [2031, 2032]) == [300_000, 0]
   expect book_values(baler(), [Int.min_value(), 2040, Int.max_value()]) == [0, 300_000, 300_000]
-}
-
-// Opening, additions, depreciation, disposed of, closing, proceeds, gain and recapture.
-fn totals(books: Map<Text, Schedule>, year: Int) -> List<Int> {
-  Summary { opening, additions, depreciation, disposed_of, closing, proceeds, gain, recapture } =
-    summary(books, year)
-  [opening, additions, depreciation, disposed_of, closing, proceeds, gain, recapture]
 }
 
 const all_zero: List<Int> = List.filled(8, 0)
