@@ -181,11 +181,35 @@ pub fn Machine.basis(self) -> Cents {
 // Whether the machine was disposed of in the tax year in which it was placed in service.
 fn Machine.comes_and_goes(self) -> Bool { @disposal?.year == @year }
 
+// The bonus that the first year takes, in cents. It stops at the basis, since a high percentage of
+// the cost would otherwise take the machine below its salvage value.
+fn Machine.bonus(self) -> Cents {
+  claim result == bonus_due(self)
+
+  if @comes_and_goes() { 0 } else { min(share(@cost, @bonus_percent, 100), @basis()) }
+}
+
+spec fn bonus_due(machine: Machine) -> Int {
+  if is_gone_by(machine, machine.year) { return 0 }
+
+  min(nearest_cent(machine.cost * machine.bonus_percent, 100), machine.cost - machine.salvage)
+}
+
+// The part of a year's amount that's the bonus.
+spec fn bonus_in(machine: Machine, year: Int) -> Int {
+  if year == machine.year { bonus_due(machine) } else { 0 }
+}
+
+// What isn't taken as a bonus is depreciated like this machine.
+spec fn after_bonus(machine: Machine) -> Machine {
+  Machine { ..machine, cost: machine.cost - bonus_due(machine), bonus_percent: 0 }
+}
+
 pub type Convention = half_year | mid_quarter
 
 // Chooses the convention for the machines that were placed in service in `year`. It's only right if
 // `machines` has all of them. Those of other years make no difference, and nor do those that were
-// disposed of in that same year.
+// disposed of in that same year. The test is made before any bonus.
 pub fn convention_for(machines: Map<Text, Machine>, year: Int) -> Convention {
   claim (result is :mid_quarter) == is_back_loaded(machines, year)
 
@@ -230,7 +254,7 @@ pub spec fn is_gone_by(machine: Machine, year: Int) -> Bool {
 
 // `amounts` has each year's depreciation, by year, with the earliest first. A recovery period
 // starts partway through a year, so there's one more amount than it has years, unless a disposal
-// ends the schedule sooner.
+// ends the schedule sooner. The first amount includes any bonus.
 pub type Schedule {
   pub readonly machine: Machine,
   pub readonly convention: Convention,
@@ -250,15 +274,18 @@ pub type Schedule {
     == if is_gone_by(@machine, @machine.year) {
       0
     } else {
-      first_year_amount(@machine, @convention)
+      bonus_due(@machine) + first_year_amount(after_bonus(@machine), @convention)
     }
-  // Every year of the period but the last gets its method's amount, and the last gets whatever
-  // remains. A disposal changes only its own year's.
+  // Apart from the bonus, every year of the period but the last gets its method's amount, and the
+  // last gets whatever remains. A disposal changes only its own year's.
   claim every year, amount in @amounts {
-    amount == amount_held(@machine, @convention, year, usual_amount(@machine, @convention, year))
+    amount - bonus_in(@machine, year)
+      == amount_held(@machine, @convention, year, usual_amount(@machine, @convention, year))
   }
   // A disposal never adds to a year's depreciation.
-  claim every year, amount in @amounts { amount <= usual_amount(@machine, @convention, year) }
+  claim every year, amount in @amounts {
+    amount - bonus_in(@machine, year) <= usual_amount(@machine, @convention, year)
+  }
 
 // The final year of the recovery period, or the year of disposal if that's earlier.
 spec fn last_booked_year(machine: Machine) -> Int {
@@ -279,9 +306,10 @@ spec fn amount_held(machine: Machine, convention: Convention, year: Int, usual: 
   if held >= covered { usual } else { nearest_cent(usual * held, covered) }
 }
 
-// What a year of the schedule gets if the machine is kept.
+// What a year of the schedule gets, apart from the bonus, if the machine is kept.
 spec fn usual_amount(machine: Machine, convention: Convention, year: Int) -> Int {
-  amount_due(machine, convention, year, basis_left(machine, convention, year))
+  rest = after_bonus(machine)
+  amount_due(rest, convention, year, basis_left(rest, convention, year))
 }
 
 // A full year's depreciation for the half months that the convention allows, to the nearest cent.
@@ -370,17 +398,29 @@ pub fn schedules(machines: Map<Text, Machine>) -> Map<Text, Schedule> {
   by_name
 }
 
+// The bonus taken, or 0. The first year's amount already includes it.
+pub fn Schedule.bonus(self) -> Cents {
+  claim result == bonus_due(@machine)
+
+  // The tax return never lists a bonus that wasn't asked for, or that the books don't have.
+  claim @machine.bonus_percent > 0 or result == 0
+  claim result <= @amounts[@machine.year]
+
+  @machine.bonus()
+}
+
 // The depreciation for one year, which is 0 for a year outside the schedule.
 pub fn Schedule.amount_in(self, year: Int) -> Cents {
   claim result == if @amounts.has(year) { @amounts[year] } else { 0 }
-  claim is_no_spike(@machine, year, result)
+  claim is_no_spike(@machine, year, result - bonus_in(@machine, year))
 
   proof schedule_has_no_spike(self, year)
   @amounts.get(year) else 0
 }
 
-// No year, not even the last, takes more than twice an even share of the cost, apart from half a
-// cent of rounding for each year so far. Unlike `amount_due`, this knows no method or convention.
+// No year, not even the last, takes more than twice an even share of the cost, apart from the bonus
+// and half a cent of rounding for each year so far. Unlike `amount_due`, this knows no method or
+// convention.
 spec fn is_no_spike(machine: Machine, year: Int, amount: Int) -> Bool {
   years_booked = max(year - machine.year + 1, 0)
   machine.recovery_years * (2 * amount - years_booked) <= 4 * machine.cost
@@ -467,19 +507,20 @@ fn Schedule.new(machine: Machine, convention: Convention) -> Schedule {
 
   final_year = machine.year + machine.recovery_years
   end_year = min(machine.disposal?.year else final_year, final_year)
-  var amounts = Map<Int, Int>(), remaining = machine.basis()
+  bonus = machine.bonus()
+  rest = Machine { ..machine, cost: machine.cost - bonus, bonus_percent: 0 }
+  var amounts = Map<Int, Int>(), remaining = rest.basis()
   for year in machine.year..end_year {
-    invariant remaining >= 0 and maps.sum(amounts, amount => amount) + remaining == machine.basis()
+    invariant remaining >= 0 and maps.sum(amounts, amount => amount) + remaining == rest.basis()
     invariant every other: Int { amounts.has(other) == (machine.year <= other < year) }
     invariant amounts.keys() == range_list(machine.year, year)
-    invariant remaining == basis_left(machine, convention, year)
+    invariant remaining == basis_left(rest, convention, year)
     invariant every booked_in, booked in amounts {
-      booked
-        == amount_due(machine, convention, booked_in, basis_left(machine, convention, booked_in))
+      booked == amount_due(rest, convention, booked_in, basis_left(rest, convention, booked_in))
     }
 
     // Rounding up can use up a small basis early, and a declining rate can pass the salvage value.
-    amount = min(method_amount(machine, convention, year, remaining), remaining)
+    amount = min(method_amount(rest, convention, year, remaining), remaining)
     amounts[year] = amount
     remaining -= amount
   }
@@ -487,11 +528,12 @@ fn Schedule.new(machine: Machine, convention: Convention) -> Schedule {
   usual = if end_year == final_year {
     remaining
   } else {
-    min(method_amount(machine, convention, end_year, remaining), remaining)
+    min(method_amount(rest, convention, end_year, remaining), remaining)
   }
 
   amounts[end_year] = held_share(machine, convention, end_year, usual)
-  proof first_year_is_due(machine, convention)
+  amounts[machine.year] += bonus
+  proof first_year_is_due(rest, convention)
   Schedule { machine, convention, amounts }
 }
 
