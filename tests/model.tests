@@ -1,6 +1,6 @@
 // Compares the package, as its users see it, with a plain model that walks through the recovery
 // period half a month at a time.
-import depreciation { Cents, Convention, Machine, Method, Quarter, Summary, TotalTooLarge }
+import depreciation { Cents, Convention, Machine, Method, Percent, Quarter, Summary, TotalTooLarge }
 
 // There are few years so that machines often share one. The periods are all that those years allow.
 type NearYear = Int where 2025 <= it <= 2027
@@ -18,6 +18,7 @@ data Purchase {
   year: NearYear,
   quarter: Quarter,
   sale: Sale? = none,
+  bonus_percent: Percent = 0,
 } where salvage <= Int.max_value() - basis
 
 // The year and the quarter in which the machine goes.
@@ -74,7 +75,7 @@ fn kept_amounts(purchase: Purchase, convention: Convention) -> List<(Int, i128)>
   amounts
 }
 
-fn model_amounts(purchase: Purchase, convention: Convention) -> List<(Int, i128)> {
+fn amounts_without_bonus(purchase: Purchase, convention: Convention) -> List<(Int, i128)> {
   kept = kept_amounts(purchase, convention)
   (sale_year, sale_quarter) = date_of(purchase.sale else return kept, purchase)
   if sale_year == purchase.year { return [(sale_year, 0)] }
@@ -97,9 +98,25 @@ fn model_amounts(purchase: Purchase, convention: Convention) -> List<(Int, i128)
   amounts
 }
 
+fn model_bonus(purchase: Purchase) -> Int {
+  if purchase.sale is some(sale) and date_of(sale, purchase).0 == purchase.year { return 0 }
+
+  wanted = nearest((i128(purchase.basis) + purchase.salvage) * purchase.bonus_percent, 100)
+  if wanted > purchase.basis { purchase.basis } else { Int(wanted) }
+}
+
+fn model_amounts(purchase: Purchase, convention: Convention) -> List<(Int, i128)> {
+  bonus = model_bonus(purchase)
+  cheaper = Purchase { ..purchase, basis: purchase.basis - bonus }
+  var amounts = amounts_without_bonus(cheaper, convention)
+  amounts[0].1 += bonus
+  amounts
+}
+
 fn machine_of(purchase: Purchase) -> Machine {
-  Purchase { basis, salvage, period, method, year, quarter, sale: _ } = purchase
-  machine = Machine.new(basis + salvage, salvage, period, method, year, quarter)
+  Purchase { basis, salvage, period, method, year, quarter, sale: _, bonus_percent } = purchase
+  machine =
+    Machine.new(basis + salvage, salvage, period, method, year, quarter).with_bonus(bonus_percent)
   sale = purchase.sale else return machine
   (sale_year, sale_quarter) = date_of(sale, purchase)
   machine.with_disposal(sale_year, sale_quarter, sale.proceeds)
@@ -120,13 +137,20 @@ fn expect_agreement(purchases: [Purchase]) {
     schedule = schedules["{index}"]
     convention = model_convention(purchases, purchase.year)
     expect schedule.convention == convention
+    expect schedule.bonus() == model_bonus(purchase)
     expect schedule.amounts.map((year, amount) => (year, i128(amount)))
       == model_amounts(purchase, convention)
   }
 }
 
+// Few generated purchases have no bonus, so these try each fleet with none too.
+fn without_bonuses(purchases: [Purchase]) -> List<Purchase> {
+  purchases.map(purchase => Purchase { ..purchase, bonus_percent: 0 })
+}
+
 test "any fleet's schedules agree with the model" (purchases: List<Purchase>) {
   expect_agreement(purchases)
+  expect_agreement(without_bonuses(purchases))
 }
 
 // Tries a purchase beside another that outweighs it, and so decides the convention.
@@ -209,6 +233,27 @@ test "a sale in any quarter of a short period, or after it, agrees with the mode
   }
 }
 
+// With a salvage value, the higher percentages come to more than the basis.
+test "every percentage agrees with the model, whether the machine is kept or sold" {
+  method = each(Method.all)
+  convention = each(Convention.all)
+  quarters_later: QuartersLater? = each(none, 0, 3, 8, 12, 20)
+  for bonus_percent in 0..=100 {
+    for (basis, salvage) in [(1, 0), (25, 7), (187_654_33, 0), (187_654_33, 50_000_00)] {
+      expect_agreement_under(convention, Purchase {
+        basis,
+        salvage,
+        period: 3,
+        method,
+        year: 2026,
+        quarter: 2,
+        sale: quarters_later.map(quarters => Sale { quarters_later: quarters, proceeds: 20 }),
+        bonus_percent,
+      })
+    }
+  }
+}
+
 // Keeps each machine's account a year at a time, and adds one year's entries to the eight totals.
 fn model_totals(purchases: [Purchase], year: Int) -> [i128; 8] {
   var totals: [i128; 8] = [0; 8]
@@ -277,5 +322,7 @@ fn expect_summaries_agree(purchases: [Purchase], years: [Int]) {
 type NearPurchase = Purchase where it.period <= 6 and (it.sale?.quarters_later else 0) <= 32
 
 test "any fleet's summaries agree with the model" (purchases: List<NearPurchase>) {
-  expect_summaries_agree(purchases, List.filled_by(14, index => 2024 + index))
+  years = List.filled_by(14, index => 2024 + index)
+  expect_summaries_agree(purchases, years)
+  expect_summaries_agree(without_bonuses(purchases), years)
 }
