@@ -105,23 +105,26 @@ proof fn share_of_share(a: Int, b: Int, c: Int, part: Int, span: Int, whole: Int
 
 proof fn schedule_has_no_spike(schedule: Schedule, year: Int) {
   spec machine = schedule.machine
+  spec rest = after_bonus(machine)
 
-  claim is_no_spike(machine, year, schedule.amounts.get(year) else 0)
+  claim is_no_spike(machine, year, (schedule.amounts.get(year) else 0) - bonus_in(machine, year))
 
   if schedule.amounts.has(year) {
-    left_fits_time_left(machine, schedule.convention, year)
+    left_fits_time_left(rest, schedule.convention, year)
     one_year_keeps_pace(
-      machine,
+      rest,
       schedule.convention,
       year,
-      basis_left(machine, schedule.convention, year),
+      basis_left(rest, schedule.convention, year),
     )
+    prove is_no_spike(rest, year, usual_amount(machine, schedule.convention, year))
+    prove is_no_spike(rest, year, schedule.amounts[year] - bonus_in(machine, year))
   }
 }
 
 // Of the first `count` amounts, those up to `year` add up to what's gone from the basis by then.
 proof fn booked_so_far(schedule: Schedule, year: Int, count: Int) {
-  require 0 <= count <= schedule.amounts.size
+  require 1 <= count <= schedule.amounts.size and year >= schedule.machine.year
   require not is_gone_by(schedule.machine, min(year, last_booked_year(schedule.machine)))
   decreases count
 
@@ -132,37 +135,36 @@ proof fn booked_so_far(schedule: Schedule, year: Int, count: Int) {
   claim booked
     == machine.cost
       - machine.salvage
-      - basis_left(machine, schedule.convention, min(machine.year + count, year + 1))
+      - basis_left(after_bonus(machine), schedule.convention, min(machine.year + count, year + 1))
 
-  if count > 0 {
-    booked_so_far(schedule, year, count - 1)
-    prove schedule.amounts.entry_list()[count - 1].key == schedule.amounts.keys()[count - 1]
-  }
+  if count > 1 { booked_so_far(schedule, year, count - 1) }
+  prove schedule.amounts.entry_list()[count - 1].key == schedule.amounts.keys()[count - 1]
 }
 
 proof fn schedule_keeps_pace(schedule: Schedule, year: Int) {
   spec machine = schedule.machine
-  spec is_cut_short = is_gone_by(machine, min(year, machine.year + machine.recovery_years))
+  spec rest = after_bonus(machine)
+  spec through = min(year, machine.year + machine.recovery_years)
+  spec is_cut_short = is_gone_by(machine, through)
 
   claim is_cut_short or keeps_pace(machine, year, booked_through(schedule, year))
 
   if year >= machine.year and not is_cut_short {
-    booked_so_far(schedule, year, schedule.amounts.size)
-    left_fits_time_left(
-      machine,
-      schedule.convention,
-      min(year, machine.year + machine.recovery_years) + 1,
-    )
+    spec left = basis_left(rest, schedule.convention, through + 1)
     prove schedule.amounts.size == last_booked_year(machine) + 1 - machine.year
-    prove booked_through(schedule, year)
-      == machine.cost
-        - machine.salvage
-        - basis_left(
-          machine,
-          schedule.convention,
-          min(year, machine.year + machine.recovery_years) + 1,
-        )
+    booked_so_far(schedule, year, schedule.amounts.size)
+    left_fits_time_left(rest, schedule.convention, through + 1)
+    prove booked_through(schedule, year) == machine.cost - machine.salvage - left
+    prove keeps_pace(rest, year, rest.cost - rest.salvage - left)
+    bonus_keeps_pace(machine, year, rest.cost - rest.salvage - left)
   }
+}
+
+// If the rest of a machine keeps pace, so does the whole, since the bonus is all booked at once.
+proof fn bonus_keeps_pace(machine: Machine, year: Int, accumulated: Int) {
+  require keeps_pace(after_bonus(machine), year, accumulated)
+
+  claim keeps_pace(machine, year, bonus_due(machine) + accumulated)
 }
 
 // Among the first `count` amounts, a year adds just its own to those of the years before it.
