@@ -398,6 +398,32 @@ pub fn schedules(machines: Map<Text, Machine>) -> Map<Text, Schedule> {
   by_name
 }
 
+// Whatever bonuses are given, changed or taken back, every machine keeps its convention, and one
+// whose own bonus is the same keeps its whole schedule.
+pub proof fn bonuses_change_nothing_else(
+  before: Map<Text, Machine>,
+  after: Map<Text, Machine>,
+  name: Text,
+) {
+  require before.has(name) and differ_only_in_bonuses(before, after)
+
+  spec earlier = schedules(before)[name]
+  spec later = schedules(after)[name]
+
+  claim later.convention == earlier.convention
+  claim after[name].bonus_percent != before[name].bonus_percent or later == earlier
+
+  same_basis_placed(before, after, before[name].year, 1, before.size)
+  same_basis_placed(before, after, before[name].year, 4, before.size)
+}
+
+pub spec fn differ_only_in_bonuses(before: Map<Text, Machine>, after: Map<Text, Machine>) -> Bool {
+  after.keys() == before.keys() and every name, machine in before {
+    after.get(name) is some(other)
+      and other == Machine { ..machine, bonus_percent: other.bonus_percent }
+  }
+}
+
 // The bonus taken, or 0. The first year's amount already includes it.
 pub fn Schedule.bonus(self) -> Cents {
   claim result == bonus_due(@machine)

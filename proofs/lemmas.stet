@@ -167,6 +167,27 @@ proof fn bonus_keeps_pace(machine: Machine, year: Int, accumulated: Int) {
   claim keeps_pace(machine, year, bonus_due(machine) + accumulated)
 }
 
+// The first `count` machines add the same to the forty percent test, whatever their bonuses.
+proof fn same_basis_placed(
+  before: Map<Text, Machine>,
+  after: Map<Text, Machine>,
+  year: Int,
+  from_quarter: Int,
+  count: Int,
+) {
+  require differ_only_in_bonuses(before, after) and 0 <= count <= before.size
+  decreases count
+
+  claim before.entry_list()[..count].sum(entry => basis_counted(entry.value, year, from_quarter))
+    == after.entry_list()[..count].sum(entry => basis_counted(entry.value, year, from_quarter))
+
+  if count > 0 {
+    same_basis_placed(before, after, year, from_quarter, count - 1)
+    prove before.entry_list()[count - 1].key == before.keys()[count - 1]
+    prove after.entry_list()[count - 1].key == after.keys()[count - 1]
+  }
+}
+
 // Among the first `count` amounts, a year adds just its own to those of the years before it.
 proof fn booked_in_one_year(schedule: Schedule, year: Int, count: Int) {
   require 0 <= count <= schedule.amounts.size
