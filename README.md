@@ -1,5 +1,5 @@
 # depreciation
-A Stet package that works out yearly depreciation schedules for farm machinery, in whole cents. It chooses each year's convention, rounds each amount to the cent, and gives the final year whatever remains, so that a schedule adds up exactly to the machine's *basis*, which is its cost minus its salvage value. It also works out the last year and the gain of a machine that's sold or scrapped, and the farm's year-end totals.
+A Stet package that works out yearly depreciation schedules for farm machinery, in whole cents. It chooses each year's convention, rounds each amount to the cent, and gives the final year whatever remains, so that a schedule adds up exactly to the machine's *basis*, which is its cost minus its salvage value. It also works out a first-year bonus, the last year and the gain of a machine that's sold or scrapped, and the farm's year-end totals.
 
 Add it to your program, where DIR is this folder:
 
@@ -85,13 +85,52 @@ That prints:
     closing 0
     proceeds 1500000, gain 366667, recapture 366667
 
+## A first-year bonus
+`with_bonus` returns the machine with a bonus, as a whole percentage of its cost. Pass that in place of the original. The first year's amount includes the bonus, and `schedule.bonus()` gives it separately, for the tax return.
+
+```stet
+import maps
+import farm/depreciation { Machine }
+
+fn main() {
+  baler = Machine.new(
+    cost: 28_000_00,
+    salvage: 3_000_00,
+    recovery_years: 3,
+    method: :straight_line,
+    year: 2026,
+    quarter: 2,
+  )
+
+  var machines = Map<Text, Machine>()
+  maps.insert(edit machines, "baler", baler.with_bonus(percent: 40))
+
+  for name, schedule in depreciation.schedules(machines) {
+    Console.print("{name}: bonus {schedule.bonus()}")
+    for year, cents in schedule.amounts { Console.print("{year} {cents}") }
+  }
+}
+```
+
+That prints:
+
+    baler: bonus 1120000
+    2026 1350000
+    2027 460000
+    2028 460000
+    2029 230000
+
+**A bonus stops at the basis,** so it never takes a machine below its salvage value. At 100%, this baler's bonus is $25,000, and not $28,000.
+
 ## The calls
 | Call | What it does |
 |-|-|
 | `Machine.new(…)` | Takes a machine's figures, with the tax year and quarter in which it was placed in service. If one is impossible, it fails with an `InvalidMachine` that says which. |
 | `machine.with_disposal(year, quarter, proceeds)` | Returns the machine with that `disposal`. If the disposal is impossible, or the machine already has one, it fails with an `InvalidDisposal` that says which. |
+| `machine.with_bonus(percent)` | Returns the machine with that `bonus_percent`, in place of any earlier one. If it's below 0 or above 100, it fails with an `InvalidBonus` that says which. |
 | `schedules(machines)` | Returns each machine's `Schedule`, which has its `machine`, its `convention` and its `amounts` by year. |
 | `convention_for(machines, year)` | Returns `:half_year` or `:mid_quarter`. |
+| `schedule.bonus()` | Returns the bonus taken, or 0. The first year's amount already includes it. |
 | `schedule.amount_in(year)` | Returns one year's depreciation, or 0 outside the schedule. |
 | `schedule.accumulated_through(year)` | Returns the depreciation up to the end of that year. |
 | `schedule.book_value_at_end_of(year)` | Returns the cost minus the accumulated depreciation, but 0 before the year placed in service, and 0 from the year of disposal on. |
@@ -103,6 +142,13 @@ The half-year convention starts the recovery period in the middle of the year, a
 
 - `:straight_line` spreads the basis evenly over the period.
 - `:declining_150` and `:declining_200` take 150% or 200% of the straight-line rate from each year's opening book value. If spreading the remaining basis over the remaining time gives more, they take that. They stop at the salvage value.
+
+A bonus is its percentage of the cost, to the nearest cent, and at most the basis. Half a cent rounds up, and the convention and the quarter don't lessen it.
+
+- The rest is depreciated like a machine whose cost is lower by the bonus, and the first year gets that machine's first amount plus the bonus.
+- The bonus is depreciation, so it counts in accumulated depreciation, book values, gain, recapture and the summary. Additions still show the whole cost.
+- The forty percent test is made before any bonus.
+- A machine that comes and goes in one tax year takes no bonus.
 
 A disposal ends the schedule, and earlier years keep their amounts.
 
@@ -116,20 +162,22 @@ A disposal ends the schedule, and earlier years keep their amounts.
 - No year's amount is negative, and accumulated depreciation never exceeds the basis.
 - `amount_in` returns the schedule's amount for that year, and `accumulated_through` returns the sum of its amounts up to that year.
 - A machine gets the mid-quarter convention exactly when more than forty percent of its year's basis, among the machines passed in, was placed in service in the last quarter. Those that came and went in that year count on neither side. Only `schedules` can call the function that works out a schedule, so no caller can pick a convention.
-- Every year of the recovery period but the last gets the amount that the convention and the method call for, to the nearest cent and no more than what's left of the basis. The last gets whatever remains. That holds for every recovery period. The one exception is the year of disposal, which gets the share of that amount that's given above, and never more than the whole.
-- In a period of n years, at least k/n of the basis is booked once k of them have followed the first year, so it isn't left to the end. That holds for each year that ends with the machine still held. No year takes more than 2/n of the cost. Both allow half a cent of rounding for each year so far.
+- Every year of the recovery period but the last gets the amount that the convention and the method call for, to the nearest cent and no more than what's left of the basis. The last gets whatever remains. That holds for every recovery period. The one exception is the year of disposal, which gets the share of that amount that's given above, and never more than the whole. With a bonus, all of that is true of the machine whose cost is lower by the bonus, and the first year gets the bonus as well.
+- The bonus taken is as given above. It's 0 without a percentage, and is never more than the first year's amount.
+- Giving, changing or taking back a bonus changes no convention, and no other machine's schedule.
+- In a period of n years, at least k/n of the basis is booked once k of them have followed the first year, so it isn't left to the end. That holds for each year that ends with the machine still held. No year takes more than 2/n of the cost, not counting the bonus. Both allow half a cent of rounding for each year so far.
 - Every machine gets its own schedule, with an amount for each year that its recovery period touches, up to any year of disposal, and for no other. The schedules come in the order given, and their amounts in order of year.
 - Book values, gain and recapture are as given above, and a machine has an outcome exactly when it has a disposal.
 - Each of a summary's eight totals is the exact sum of the machines' own figures. A summary is refused exactly when one of those doesn't fit in an Int.
 - In every summary, opening plus additions, minus depreciation and book value disposed of, is exactly the closing value. That is the opening value of the next year's summary of the same schedules.
-- `Machine.new` and `with_disposal` accept exactly the valid figures, and keep them as given. The reason that they give for a refusal is true of the figures. A machine from `Machine.new` is kept.
+- `Machine.new`, `with_disposal` and `with_bonus` accept exactly the valid figures, and keep them as given. The reason that they give for a refusal is true of the figures. A machine from `Machine.new` is kept, and has no bonus.
 - Every call ends, and none panics, unless memory runs out. No cost or proceeds are large enough to overflow the arithmetic.
 
 ## Where the proofs stop
-- They show that the amounts follow the rules above, and not that those rules are the tax law's. That's only tested, against nine rows of US tax percentages for declining balance over 3, 5 and 7 years. Those rows were written from memory, and neither straight line nor a disposal is compared with any. Since the package uses exact rates, its amounts can differ from those that a table's rounded percentages give.
+- They show that the amounts follow the rules above, and not that those rules are the tax law's. That's only tested, against nine rows of US tax percentages for declining balance over 3, 5 and 7 years. Those rows were written from memory, and straight line, disposals and bonuses aren't compared with any. Since the package uses exact rates, its amounts can differ from those that a table's rounded percentages give.
 - The package sees only the map that you pass. It can't tell that you left one of a year's machines out, or replaced one with another of the same name. Either can change that year's convention. In the same way, a summary covers only the schedules that you pass.
 - The wording of a refusal, the examples above and what the demo prints are only tested.
 
-The tests also compare schedules with a plain model, for every period of up to 100 years and for some of up to 7,972. They do the same for disposals and summaries. No rule is left to be checked at run time, apart from the checks of your figures and of a total's size.
+The tests also compare schedules with a plain model, for every period of up to 100 years and for some of up to 7,972. They do the same for disposals, bonuses and summaries. No rule is left to be checked at run time, apart from the checks of your figures and of a total's size.
 
-Any Machine may have a disposal. So if you prove claims of your own about a Machine or a Schedule that's passed to you, and they only hold for a kept machine, require that its `disposal is none`.
+Any Machine may have a disposal or a bonus. So if you prove claims of your own about a Machine or a Schedule that's passed to you, and they only hold for a kept machine, require that its `disposal is none`. If they only hold without a bonus, require that its `bonus_percent == 0`.

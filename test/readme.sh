@@ -9,7 +9,7 @@ cd "$program"
 stet new . tool empty
 stet add "$package" farm/depreciation
 
-for n in 1 2; do
+for n in 1 2 3; do
   awk -v n=$n '/^```/ { inside = ($0 == "```stet" && ++seen == n); next } inside' \
     "$package/README.md" > example$n.txt
   awk -v n=$n '/^That prints:/ { inside = (++seen == n); next } /^[^ ]/ { inside = 0 }
