@@ -138,7 +138,6 @@ proof fn booked_so_far(schedule: Schedule, year: Int, count: Int) {
       - basis_left(after_bonus(machine), schedule.convention, min(machine.year + count, year + 1))
 
   if count > 1 { booked_so_far(schedule, year, count - 1) }
-  prove schedule.amounts.entry_list()[count - 1].key == schedule.amounts.keys()[count - 1]
 }
 
 proof fn schedule_keeps_pace(schedule: Schedule, year: Int) {
@@ -151,11 +150,8 @@ proof fn schedule_keeps_pace(schedule: Schedule, year: Int) {
 
   if year >= machine.year and not is_cut_short {
     spec left = basis_left(rest, schedule.convention, through + 1)
-    prove schedule.amounts.size == last_booked_year(machine) + 1 - machine.year
     booked_so_far(schedule, year, schedule.amounts.size)
     left_fits_time_left(rest, schedule.convention, through + 1)
-    prove booked_through(schedule, year) == machine.cost - machine.salvage - left
-    prove keeps_pace(rest, year, rest.cost - rest.salvage - left)
     bonus_keeps_pace(machine, year, rest.cost - rest.salvage - left)
   }
 }
@@ -183,8 +179,6 @@ proof fn same_basis_placed(
 
   if count > 0 {
     same_basis_placed(before, after, year, from_quarter, count - 1)
-    prove before.entry_list()[count - 1].key == before.keys()[count - 1]
-    prove after.entry_list()[count - 1].key == after.keys()[count - 1]
   }
 }
 
