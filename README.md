@@ -158,18 +158,25 @@ A disposal ends the schedule, and earlier years keep their amounts.
 - The book value at disposal is the cost minus all of the depreciation. The gain is the proceeds minus that, and is negative for a loss. The recapture is the smaller of the gain and all of the depreciation, or 0 for a loss.
 
 ## What's proved
+Amounts:
 - A kept machine's yearly amounts add up exactly to its basis. A disposed machine's amounts and its book value at disposal add up exactly to its cost, and that value is never below salvage.
 - No year's amount is negative, and accumulated depreciation never exceeds the basis.
-- `amount_in` returns the schedule's amount for that year, and `accumulated_through` returns the sum of its amounts up to that year.
-- A machine gets the mid-quarter convention exactly when more than forty percent of its year's basis, among the machines passed in, was placed in service in the last quarter. Those that came and went in that year count on neither side. Only `schedules` can call the function that works out a schedule, so no caller can pick a convention.
-- Every year of the recovery period but the last gets the amount that the convention and the method call for, to the nearest cent and no more than what's left of the basis. The last gets whatever remains. That holds for every recovery period. The one exception is the year of disposal, which gets the share of that amount that's given above, and never more than the whole. With a bonus, all of that is true of the machine whose cost is lower by the bonus, and the first year gets the bonus as well.
-- The bonus taken is as given above. It's 0 without a percentage, and is never more than the first year's amount.
+- Each year gets the amount that its convention and method call for, to the nearest cent, and no more than what's left of the basis. The recovery period's final year gets whatever remains. A bonus or a disposal changes those amounts just as described above.
+- Depreciation isn't put off, or piled into one year. Over a period of n years, at least 1/n of the basis is booked by the end of the second year, 2/n by the end of the third, and so on, for as long as the machine is held. No year takes more than 2/n of the cost, not counting the bonus. Both limits allow half a cent of rounding for each year so far.
+
+Conventions and bonuses:
+- A machine gets the mid-quarter convention exactly when more than forty percent of its year's basis was placed in service in the last quarter. Machines that came and went in that year aren't counted. A caller can't pick a convention.
+- The bonus taken is as described above. It's 0 unless you give a percentage, and is never more than the first year's amount.
 - Giving, changing or taking back a bonus changes no convention, and no other machine's schedule.
-- In a period of n years, at least k/n of the basis is booked once k of them have followed the first year, so it isn't left to the end. That holds for each year that ends with the machine still held. No year takes more than 2/n of the cost, not counting the bonus. Both allow half a cent of rounding for each year so far.
-- Every machine gets its own schedule, with an amount for each year that its recovery period touches, up to any year of disposal, and for no other. The schedules come in the order given, and their amounts in order of year.
-- Book values, gain and recapture are as given above, and a machine has an outcome exactly when it has a disposal.
+
+Schedules and summaries:
+- Every machine gets its own schedule, in the order given. It has one amount for each year, in order, from the year placed in service to the end of the recovery period, or to the year of disposal if that's earlier.
+- `amount_in` returns the schedule's amount for that year, and `accumulated_through` returns the sum of its amounts up to that year.
+- Book values, gain and recapture are as described above, and a machine has an outcome exactly when it has a disposal.
 - Each of a summary's eight totals is the exact sum of the machines' own figures. A summary is refused exactly when one of those doesn't fit in an Int.
-- In every summary, opening plus additions, minus depreciation and book value disposed of, is exactly the closing value. That is the opening value of the next year's summary of the same schedules.
+- In every summary, opening plus additions, minus depreciation and book value disposed of, is exactly the closing value. For the same schedules, one year's closing value is the next year's opening value.
+
+Your figures:
 - `Machine.new`, `with_disposal` and `with_bonus` accept exactly the valid figures, and keep them as given. The reason that they give for a refusal is true of the figures. A machine from `Machine.new` is kept, and has no bonus.
 - Every call ends, and none panics, unless memory runs out. No cost or proceeds are large enough to overflow the arithmetic.
 
@@ -177,7 +184,8 @@ A disposal ends the schedule, and earlier years keep their amounts.
 - They show that the amounts follow the rules above, and not that those rules are the tax law's. That's only tested, against nine rows of US tax percentages for declining balance over 3, 5 and 7 years. Those rows were written from memory, and straight line, disposals and bonuses aren't compared with any. Since the package uses exact rates, its amounts can differ from those that a table's rounded percentages give.
 - The package sees only the map that you pass. It can't tell that you left one of a year's machines out, or replaced one with another of the same name. Either can change that year's convention. In the same way, a summary covers only the schedules that you pass.
 - The wording of a refusal, the examples above and what the demo prints are only tested.
+- **For now, a program that calls `summary` fails `stet prove` and `stet release` if it has a claim of its own, or says `must not panic`.** Stet then proves the summary's totals again inside your program, and doesn't find the proof. `stet build` still works, and the other calls aren't affected. REVIEWS.md has an example.
 
-The tests also compare schedules with a plain model, for every period of up to 100 years and for some of up to 7,972. They do the same for disposals, bonuses and summaries. No rule is left to be checked at run time, apart from the checks of your figures and of a total's size.
+The tests also compare schedules with a plain model, for every period of up to 100 years and for some of up to 7,972. They compare disposals, bonuses and summaries with it too, but not for every period. No rule is left to be checked at run time, apart from the checks of your figures and of a total's size.
 
-Any Machine may have a disposal or a bonus. So if you prove claims of your own about a Machine or a Schedule that's passed to you, and they only hold for a kept machine, require that its `disposal is none`. If they only hold without a bonus, require that its `bonus_percent == 0`.
+If you prove claims of your own, a Machine or a Schedule that's passed to you may have a disposal or a bonus. Where your claim only holds for a kept machine, require that the machine's `disposal is none`. Where it only holds without a bonus, require that its `bonus_percent == 0`.
