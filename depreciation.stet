@@ -460,8 +460,12 @@ pub fn Schedule.accumulated_through(self, year: Int) -> Cents {
     or keeps_pace(@machine, year, result)
 
   var total = 0
-  for booked_in, amount in @amounts {
-    if booked_in <= year { total += amount }
+  for at in 0..@amounts.size {
+    // An importer's proofs don't see this file's `must` lines, and need this to rule out an
+    // overflow. Without it they can't add up book values, as a summary does.
+    invariant 0 <= total <= @amounts.entry_list()[..at].sum(entry => entry.value)
+
+    if @amounts.key_at(at) <= year { total += @amounts.value_at(at) }
   }
 
   proof schedule_keeps_pace(self, year)
@@ -695,7 +699,7 @@ pub fn summary(books: Map<Text, Schedule>, year: Int) -> Summary fails TotalTooL
 
 // One year's closing value is the next one's opening value.
 pub proof fn years_join_up(books: Map<Text, Schedule>, year: Int) {
-  require year < Int.max_value()
+  require Int.min_value() <= year < Int.max_value()
 
   claim if summary(books, year) returns earlier and summary(books, year + 1) returns later {
     earlier.closing == later.opening
