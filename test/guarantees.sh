@@ -84,6 +84,24 @@ pub proof fn bonus_is_its_percentage(schedule: Schedule) {
   claim schedule.bonus() <= schedule.amount_in(machine.year)
 }
 
+pub proof fn each_has_its_schedule(machines: Map<Text, Machine>, name: Text) {
+  require machines.has(name)
+
+  claim schedules(machines).keys() == machines.keys()
+  claim schedules(machines)[name].machine == machines[name]
+  claim schedules(machines)[name].convention == convention_for(machines, machines[name].year)
+}
+
+// test/bonus.sh cites this proof in a lemma. Here it's a step in code.
+pub fn keeps_convention(before: Map<Text, Machine>, after: Map<Text, Machine>, name: Text) -> Bool {
+  proved require before.has(name) and depreciation.differ_only_in_bonuses(before, after)
+
+  claim result
+
+  proof depreciation.bonuses_change_nothing_else(before, after, name)
+  schedules(after).get(name)?.convention == schedules(before).get(name)?.convention
+}
+
 pub proof fn years_are_in_order(schedule: Schedule) {
   spec machine = schedule.machine
   spec final_year = machine.year + machine.recovery_years
