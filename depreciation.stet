@@ -384,6 +384,11 @@ pub fn schedules(machines: Map<Text, Machine>) -> Map<Text, Schedule> {
     (schedule.convention is :mid_quarter) == is_back_loaded(machines, schedule.machine.year)
   }
 
+  // An importer's proofs don't see this file's `must` lines. Without these, a claim that calls this
+  // function would learn nothing from those above.
+  claim never panics
+  claim terminates
+
   var conventions = Map<Int, Convention>(), by_name = Map<Text, Schedule>()
   for name, machine in machines {
     invariant every known_year, known in conventions {
@@ -407,11 +412,14 @@ pub proof fn bonuses_change_nothing_else(
 ) {
   require before.has(name) and differ_only_in_bonuses(before, after)
 
-  spec earlier = schedules(before)[name]
-  spec later = schedules(after)[name]
+  // Both calls do return, unless memory runs out.
+  claim if schedules(before) returns earlier and schedules(after) returns later {
+    later[name].convention == earlier[name].convention
+  }
 
-  claim later.convention == earlier.convention
-  claim after[name].bonus_percent != before[name].bonus_percent or later == earlier
+  claim if schedules(before) returns earlier and schedules(after) returns later {
+    after[name].bonus_percent != before[name].bonus_percent or later[name] == earlier[name]
+  }
 
   same_basis_placed(before, after, before[name].year, 1, before.size)
   same_basis_placed(before, after, before[name].year, 4, before.size)
