@@ -1,7 +1,7 @@
 # Notes
 
 ## Open questions about the spec
-- **What should happen when a bonus would take a machine below its salvage value?** The ticket makes the bonus a percentage of the cost, but that can be more than the basis, which rules 1 to 3 forbid. We keep those rules, and stop the bonus at the basis. So a 100% bonus on a $28,000 baler with $3,000 of salvage is $25,000, its later years get 0, and the schedule gives $25,000 as the bonus taken. We could refuse such a percentage instead, but the ticket only refuses those below 0 or above 100.
+None.
 
 ## Rules that must always hold
 1. A kept machine's yearly amounts add up exactly to its basis, which is its cost minus its salvage value. A disposed machine's amounts and its book value at disposal add up exactly to its cost, and that value is never below salvage.
@@ -17,6 +17,7 @@
 11. A program that records no disposal, or gives no bonus, needs no change for that feature. That covers every call, answer, failure and guarantee of a machine that doesn't use it. Two small edits are allowed: a pattern that lists all of a Machine's fields needs `..`, and a caller's own proof about a Machine or a Schedule that it's handed may have to say that the machine is kept, or has no bonus.
 12. A bonus is its percentage of the machine's cost, to the nearest cent, whatever the convention and the quarter. It's never more than the basis, and it's 0 for a machine that comes and goes in one tax year. It counts as depreciation everywhere, and additions still show the whole cost.
 13. A bonus changes no convention, and no other machine's schedule.
+14. A program whose own claims are true can make any of the calls, rely on any guarantee, and be released, apart from the one limit that README.md gives. Publishing the package gives no `not-assumed` warning, and none is silenced.
 
 ## Other rules that a user would notice
 - Half a cent rounds up.
@@ -25,7 +26,7 @@
 - A year with no basis gets the half-year convention. So does one whose machines all came and went in it.
 - A machine is refused if its cost or salvage value is negative, its salvage value is above its cost, its quarter isn't 1 to 4, or its recovery period is under a year. Recovery periods are whole years.
 - A disposal is refused if the machine already has one, its proceeds are negative, its year isn't 1 to 9999, its quarter isn't 1 to 4, or it's before the quarter in which the machine was placed in service. If several apply, the reason is the first of those.
-- A bonus is refused if its percentage is below 0 or above 100. A later percentage replaces an earlier one, and it makes no difference whether a bonus or a disposal is recorded first.
+- A bonus is refused if its percentage is below 0 or above 100, but not for being more than the basis, where it just stops. A later percentage replaces an earlier one, and it makes no difference whether a bonus or a disposal is recorded first.
 - Every year of a schedule has to be from 1 to 9999, which keeps a mistyped recovery period from filling the memory. A book value or a summary can be asked for any year, even outside those.
 - Schedules come back in the order that the machines were given, and each one's amounts are in order of year.
 - Every tax year is twelve months long. There are no short years, and a trade-in is a disposal like any other.

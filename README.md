@@ -184,8 +184,12 @@ Your figures:
 - They show that the amounts follow the rules above, and not that those rules are the tax law's. That's only tested, against nine rows of US tax percentages for declining balance over 3, 5 and 7 years. Those rows were written from memory, and straight line, disposals and bonuses aren't compared with any. Since the package uses exact rates, its amounts can differ from those that a table's rounded percentages give.
 - The package sees only the map that you pass. It can't tell that you left one of a year's machines out, or replaced one with another of the same name. Either can change that year's convention. In the same way, a summary covers only the schedules that you pass.
 - The wording of a refusal, the examples above and what the demo prints are only tested.
-- **For now, a program that calls `summary` fails `stet prove` and `stet release` if it has a claim of its own, or says `must not panic`.** Stet then proves the summary's totals again inside your program, and doesn't find the proof. `stet build` still works, and the other calls aren't affected. REVIEWS.md has an example.
 
 The tests also compare schedules with a plain model, for every period of up to 100 years and for some of up to 7,972. They compare disposals, bonuses and summaries with it too, but not for every period. No rule is left to be checked at run time, apart from the checks of your figures and of a total's size.
 
-If you prove claims of your own, a Machine or a Schedule that's passed to you may have a disposal or a bonus. Where your claim only holds for a kept machine, require that the machine's `disposal is none`. Where it only holds without a bonus, require that its `bonus_percent == 0`.
+## Claims of your own
+Your program can make any of the calls, rely on the rules under "What's proved", say `must not panic`, and be released. Two of those rules compare calls, so cite their proofs, which are `years_join_up` and `bonuses_change_nothing_else`. Stet proves the package's claims again inside your program. That this works is tested, by releasing the programs in test/ and by publishing the package in slow/publish.sh.
+
+**One limit remains, for a claim that needs to know that `schedules` returns.** Stet doesn't rule out that it runs out of memory, and usually just supposes that it won't. It doesn't suppose so if you claim `schedules(fleet) returns _` outright, or if your claim calls `schedules` inside a recursive spec function, or inside the closure of a `sum`, a `count`, a `map` or the like. State it as a condition there, as in `require every fleet in fleets { schedules(fleet) returns _ }`. Ordinary code, and claims that call `schedules` directly, aren't affected.
+
+A Machine or a Schedule that's passed to you may have a disposal or a bonus. Where your claim only holds for a kept machine, require that the machine's `disposal is none`. Where it only holds without a bonus, require that its `bonus_percent == 0`. Give each of a summary's totals a claim of its own, since several sums in one claim can make the search too long.

@@ -92,6 +92,13 @@ pub proof fn each_has_its_schedule(machines: Map<Text, Machine>, name: Text) {
   claim schedules(machines)[name].convention == convention_for(machines, machines[name].year)
 }
 
+// Inside a closure, a claim needs the condition that the README gives.
+pub proof fn no_fleet_loses_one(fleets: List<Map<Text, Machine>>, name: Text) {
+  require every fleet in fleets { schedules(fleet) returns _ }
+
+  claim fleets.count(fleet => schedules(fleet).has(name)) == fleets.count(fleet => fleet.has(name))
+}
+
 // test/bonus.sh cites this proof in a lemma. Here it's a step in code.
 pub fn keeps_convention(before: Map<Text, Machine>, after: Map<Text, Machine>, name: Text) -> Bool {
   proved require before.has(name) and depreciation.differ_only_in_bonuses(before, after)
