@@ -138,7 +138,7 @@ That prints:
 | `summary(books, year)` | Takes what `schedules` returned, and returns the year's `opening`, `additions`, `depreciation`, `disposed_of`, `closing`, `proceeds`, `gain` and `recapture`. If one of those doesn't fit in an Int, it fails with `TotalTooLarge`. |
 
 ## How the amounts are worked out
-The half-year convention starts the recovery period in the middle of the year, and mid-quarter starts it in the middle of the machine's quarter. So a period of five years has six amounts.
+The half-year convention starts the recovery period in the middle of the year, and mid-quarter starts it in the middle of the machine's quarter. So a period of five years has six amounts. Each is rounded to the nearest cent, and half a cent rounds up.
 
 - `:straight_line` spreads the basis evenly over the period.
 - `:declining_150` and `:declining_200` take 150% or 200% of the straight-line rate from each year's opening book value. If spreading the remaining basis over the remaining time gives more, they take that. They stop at the salvage value.
