@@ -25,6 +25,14 @@ test "impossible figures are refused, each with its reason" {
   expect machine(recovery_years: each(7974, Int.max_value())) fails :recovery_period_too_long
 }
 
+test "a machine with several faults is refused for the first" {
+  expect Machine.new(-1, -1, 0, :straight_line, 0, 0) fails :negative_cost
+  expect Machine.new(100, -1, 0, :straight_line, 0, 0) fails :negative_salvage
+  expect Machine.new(100, 200, 0, :straight_line, 0, 0) fails :salvage_above_cost
+  expect Machine.new(100, 0, 0, :straight_line, 0, 0) fails :no_such_year
+  expect Machine.new(100, 0, 0, :straight_line, 2026, 0) fails :no_such_quarter
+}
+
 test "each reason is worded for a bookkeeper" {
   expect InvalidMachine.all.map(reason => "{reason.name}: {reason}") == [
     "negative_cost: the cost is negative",

@@ -31,6 +31,13 @@ test "the first year gets the bonus, and the rest is depreciated like a cheaper 
   expect schedule.amounts.values() == [1_350_000, 460_000, 460_000, 230_000]
 }
 
+test "declining balance is taken of the book value that the bonus leaves" {
+  schedule = alone(Machine.new(85_000_00, 5_000_00, 5, :declining_150, 2026, 1).with_bonus(40))
+  expect schedule.bonus() == 3_400_000
+  expect schedule.amounts.keys() == [2026, 2027, 2028, 2029, 2030, 2031]
+  expect schedule.amounts.values() == [4_165_000, 1_300_500, 910_350, 649_660, 649_660, 324_830]
+}
+
 test "a bonus is depreciation, and additions still show the whole cost" {
   books = together([baler().with_bonus(40)])
   expect totals(books, 2026) == [0, 2_800_000, 1_350_000, 0, 1_450_000, 0, 0, 0]
@@ -57,6 +64,20 @@ test "a sale recaptures the bonus, whichever of the two is recorded first" {
   expect schedule.bonus() == 5_100_000
   expect schedule.amounts.values() == [5_221_429, 936_735, 418_185]
   expect figures(schedule) == (1_923_651, 2_076_349, 2_076_349)
+}
+
+test "a sale in the final year takes its share of what the bonus left, and changes no earlier year" {
+  rig = plain(24_000_00, 3, 2026, 3).with_bonus(50)
+  pump = plain(24_000_00, 3, 2026, 4)
+  kept = together([rig, pump])
+  sold = together([rig.with_disposal(2029, 1, 5_000_00), pump])
+
+  expect sold.all((_, schedule) => schedule.convention == :mid_quarter)
+  expect kept["machine 0"].amount_in(2029) == 250_000
+  expect sold["machine 0"].amounts.values() == [1_350_000, 400_000, 400_000, 50_000]
+  expect figures(sold["machine 0"]) == (200_000, 300_000, 300_000)
+  expect totals(sold, 2029) == [950_000, 0, 750_000, 200_000, 0, 500_000, 300_000, 300_000]
+  expect totals(each(kept, sold), 2028) == [2_150_000, 0, 1_200_000, 0, 950_000, 0, 0, 0]
 }
 
 test "a bonus of 100% leaves the later years in the schedule, with 0" {
@@ -91,6 +112,25 @@ test "a machine that comes and goes in one year takes no bonus" {
   expect schedule.amounts == Map.of_pairs([(2026, 0)])
   expect schedule.bonus() == 0
   expect figures(schedule) == (2_800_000, -200_000, 0)
+}
+
+test "a machine that comes and goes at a profit has no bonus to recapture" {
+  books = together([baler().with_bonus(40).with_disposal(2026, 4, 30_000_00)])
+  schedule = books["machine 0"]
+  expect schedule.amounts == Map.of_pairs([(2026, 0)])
+  expect schedule.bonus() == 0
+  expect figures(schedule) == (2_800_000, 200_000, 0)
+  expect totals(books, 2026) == [0, 2_800_000, 0, 2_800_000, 0, 3_000_000, 200_000, 0]
+}
+
+test "a bonus of under half a cent is 0, and one of half a cent is 1" {
+  under = alone(plain(49, 1, 2026, 1).with_bonus(1))
+  expect under.bonus() == 0
+  expect under.amounts.values() == [25, 24]
+
+  half = alone(plain(50, 1, 2026, 1).with_bonus(1))
+  expect half.bonus() == 1
+  expect half.amounts.values() == [26, 24]
 }
 
 test "half a cent of a bonus rounds up, even at the largest cost" {

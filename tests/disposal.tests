@@ -19,6 +19,14 @@ test "an impossible disposal is refused, with its reason" {
   expect baler().with_disposal(2025, 4, 0) fails :before_service
 }
 
+test "a disposal with several faults is refused for the first" {
+  sold = baler().with_disposal(2028, 1, 15_000_00)
+  expect sold.with_disposal(year: 0, quarter: 5, proceeds: -1) fails :already_disposed
+  expect baler().with_disposal(year: 0, quarter: 5, proceeds: -1) fails :negative_proceeds
+  expect baler().with_disposal(year: 0, quarter: 5, proceeds: 0) fails :no_such_year
+  expect baler().with_disposal(year: 2025, quarter: 5, proceeds: 0) fails :no_such_quarter
+}
+
 test "a machine can go in the quarter that it came, or in any later one" {
   expect baler().with_disposal(2026, 2, 0) succeeds
   expect baler().with_disposal(2027, 1, 0) succeeds
@@ -118,6 +126,10 @@ test "a loss is a negative gain, and has no recapture" {
   expect figures(with_planter_sold(2026, 3)["machine 0"]) == (6_000_000, -500_000, 0)
 }
 
+test "a sale at exactly the book value has an outcome, with no gain and no recapture" {
+  expect figures(alone(baler().with_disposal(2028, 1, 1_133_333))) == (1_133_333, 0, 0)
+}
+
 test "a machine that's scrapped loses just what hadn't been depreciated" {
   expect with_rig_and_mower_scrapped().values().map(figures) == [(400_000, -400_000, 0), (0, 0, 0)]
 }
@@ -179,6 +191,13 @@ test "any year has a summary" {
   books = together([baler()])
   expect totals(books, each(Int.min_value(), 0)) == all_zero
   expect totals(books, each(10_000, Int.max_value())) == [300_000, 0, 0, 0, 300_000, 0, 0, 0]
+}
+
+test "a schedule can end in 9999, and no later" {
+  books = together([plain(100, 1, 9998, 1)])
+  expect books["machine 0"].amounts == Map.of_pairs([(9998, 50), (9999, 50)])
+  expect totals(books, 9999) == [50, 0, 50, 0, 0, 0, 0, 0]
+  expect plain(100, 1, 9999, 1) fails :recovery_period_too_long
 }
 
 test "a total that's too large refuses only its own year's summary" {
