@@ -4,6 +4,7 @@ pub module
 
 import maps
 
+part specification
 part proofs/lemmas
 
 must be proved
@@ -189,22 +190,6 @@ fn Machine.bonus(self) -> Cents {
   if @comes_and_goes() { 0 } else { min(share(@cost, @bonus_percent, 100), @basis()) }
 }
 
-spec fn bonus_due(machine: Machine) -> Int {
-  if is_gone_by(machine, machine.year) { return 0 }
-
-  min(nearest_cent(machine.cost * machine.bonus_percent, 100), machine.cost - machine.salvage)
-}
-
-// The part of a year's amount that's the bonus.
-spec fn bonus_in(machine: Machine, year: Int) -> Int {
-  if year == machine.year { bonus_due(machine) } else { 0 }
-}
-
-// What isn't taken as a bonus is depreciated like this machine.
-spec fn after_bonus(machine: Machine) -> Machine {
-  Machine { ..machine, cost: machine.cost - bonus_due(machine), bonus_percent: 0 }
-}
-
 pub type Convention = half_year | mid_quarter
 
 // Chooses the convention for the machines that were placed in service in `year`. It's only right if
@@ -228,28 +213,6 @@ pub fn convention_for(machines: Map<Text, Machine>, year: Int) -> Convention {
 
   // Forty percent is two fifths. Dividing would lose the cent that can decide a close case.
   if 5 * last_quarter > 2 * total { :mid_quarter } else { :half_year }
-}
-
-// Whether more than forty percent of a year's basis was placed in service in its last quarter.
-pub spec fn is_back_loaded(machines: Map<Text, Machine>, year: Int) -> Bool {
-  100 * basis_placed(machines, year, from_quarter: 4)
-    > 40 * basis_placed(machines, year, from_quarter: 1)
-}
-
-// The basis that was placed in service from the start of a quarter to the end of its year, and was
-// still held then.
-spec fn basis_placed(machines: Map<Text, Machine>, year: Int, from_quarter: Int) -> Int {
-  maps.sum(machines, machine => basis_counted(machine, year, from_quarter))
-}
-
-spec fn basis_counted(machine: Machine, year: Int, from_quarter: Int) -> Int {
-  is_counted = machine.year == year and machine.quarter >= from_quarter
-  if is_counted and not is_gone_by(machine, year) { machine.cost - machine.salvage } else { 0 }
-}
-
-// Whether the machine was disposed of in this year or an earlier one. A kept machine never was.
-pub spec fn is_gone_by(machine: Machine, year: Int) -> Bool {
-  machine.disposal is some(disposal) and disposal.year <= year
 }
 
 // `amounts` has each year's depreciation, by year, with the earliest first. A recovery period
@@ -286,92 +249,6 @@ pub type Schedule {
   claim every year, amount in @amounts {
     amount - bonus_in(@machine, year) <= usual_amount(@machine, @convention, year)
   }
-
-// The final year of the recovery period, or the year of disposal if that's earlier.
-spec fn last_booked_year(machine: Machine) -> Int {
-  final_year = machine.year + machine.recovery_years
-  if machine.disposal is some(disposal) { min(disposal.year, final_year) } else { final_year }
-}
-
-// How much of its `usual` amount a year of the schedule gets, for the time that the machine was
-// held.
-spec fn amount_held(machine: Machine, convention: Convention, year: Int, usual: Int) -> Int {
-  disposal = machine.disposal else return usual
-  if disposal.year != year { return usual }
-  if year == machine.year { return 0 }
-
-  held = if convention is :half_year { 12 } else { 6 * disposal.quarter - 3 }
-  covered = half_months_before(machine, convention, year + 1)
-    - half_months_before(machine, convention, year)
-  if held >= covered { usual } else { nearest_cent(usual * held, covered) }
-}
-
-// What a year of the schedule gets, apart from the bonus, if the machine is kept.
-spec fn usual_amount(machine: Machine, convention: Convention, year: Int) -> Int {
-  rest = after_bonus(machine)
-  amount_due(rest, convention, year, basis_left(rest, convention, year))
-}
-
-// A full year's depreciation for the half months that the convention allows, to the nearest cent.
-spec fn first_year_amount(machine: Machine, convention: Convention) -> Int {
-  basis = machine.cost - machine.salvage
-  half_months = if convention is :half_year { 12 } else { 3 + 6 * (4 - machine.quarter) }
-  doubled = match machine.method {
-    :straight_line => 2 * basis
-    :declining_150 => 3 * machine.cost
-    :declining_200 => 4 * machine.cost
-  }
-
-  divisor = 2 * 24 * machine.recovery_years
-  min((doubled * half_months + divisor / 2) / divisor, basis)
-}
-
-// What a kept machine's year should get, if it begins with `left` of the basis to depreciate.
-spec fn amount_due(machine: Machine, convention: Convention, year: Int, left: Int) -> Int {
-  life = 24 * machine.recovery_years
-  before = half_months_before(machine, convention, year)
-  after = half_months_before(machine, convention, year + 1)
-  if after == life { return left }
-
-  used = after - before
-  book_value = machine.salvage + left
-  even = nearest_cent(left * used, life - before)
-  wanted = match machine.method {
-    :straight_line => nearest_cent((machine.cost - machine.salvage) * used, life)
-    :declining_150 => max(even, nearest_cent(3 * book_value * used, 2 * life))
-    :declining_200 => max(even, nearest_cent(2 * book_value * used, life))
-  }
-
-  min(wanted, left)
-}
-
-// What's left of a kept machine's basis when a year begins, if each earlier year got what it
-// should.
-spec fn basis_left(machine: Machine, convention: Convention, year: Int) -> Int {
-  decreases max(year - machine.year, 0)
-
-  if year <= machine.year { return machine.cost - machine.salvage }
-
-  left = basis_left(machine, convention, year - 1)
-  left - amount_due(machine, convention, year - 1, left)
-}
-
-// How much of the recovery period has passed when a year begins.
-spec fn half_months_before(machine: Machine, convention: Convention, year: Int) -> Int {
-  start = if convention is :half_year { 12 } else { 6 * machine.quarter - 3 }
-  min(max(24 * (year - machine.year) - start, 0), 24 * machine.recovery_years)
-}
-
-// Half a cent rounds up.
-spec fn nearest_cent(cents: Int, divisor: Int) -> Int {
-  opaque
-
-  require divisor >= 1
-
-  claim 2 * cents - divisor < 2 * divisor * result <= 2 * cents + divisor
-
-  (2 * cents + divisor).floor_div(2 * divisor)
-}
 
 // Returns each machine's schedule under the machine's own name, in the order given. The machines
 // may be of several years, but those of one year decide its convention together, so pass all of
@@ -425,13 +302,6 @@ pub proof fn bonuses_change_nothing_else(
   same_basis_placed(before, after, before[name].year, 4, before.size)
 }
 
-pub spec fn differ_only_in_bonuses(before: Map<Text, Machine>, after: Map<Text, Machine>) -> Bool {
-  after.keys() == before.keys() and every name, machine in before {
-    after.get(name) is some(other)
-      and other == Machine { ..machine, bonus_percent: other.bonus_percent }
-  }
-}
-
 // The bonus taken, or 0. The first year's amount already includes it.
 pub fn Schedule.bonus(self) -> Cents {
   claim result == bonus_due(@machine)
@@ -450,14 +320,6 @@ pub fn Schedule.amount_in(self, year: Int) -> Cents {
 
   proof schedule_has_no_spike(self, year)
   @amounts.get(year) else 0
-}
-
-// No year, not even the last, takes more than twice an even share of the cost, apart from the bonus
-// and half a cent of rounding for each year so far. Unlike `amount_due`, this knows no method or
-// convention.
-spec fn is_no_spike(machine: Machine, year: Int, amount: Int) -> Bool {
-  years_booked = max(year - machine.year + 1, 0)
-  machine.recovery_years * (2 * amount - years_booked) <= 4 * machine.cost
 }
 
 // The depreciation accumulated by the end of a year.
@@ -480,31 +342,12 @@ pub fn Schedule.accumulated_through(self, year: Int) -> Cents {
   total
 }
 
-spec fn booked_through(schedule: Schedule, year: Int) -> Int {
-  schedule.amounts.entry_list().sum(entry => if entry.key <= year { entry.value } else { 0 })
-}
-
-// Depreciation is never put off. For each whole year since the one in which the machine was placed
-// in service, an even share of the basis has been booked, apart from half a cent of rounding a
-// year.
-spec fn keeps_pace(machine: Machine, year: Int, accumulated: Int) -> Bool {
-  whole_years = min(year - machine.year, machine.recovery_years)
-  basis = machine.cost - machine.salvage
-  whole_years < 0
-    or machine.recovery_years * (2 * accumulated + whole_years + 1) >= 2 * basis * whole_years
-}
-
 // The book value at the end of a year. It's 0 if the machine hasn't come by then, or has gone.
 pub fn Schedule.book_value_at_end_of(self, year: Int) -> Cents {
   claim result == value_on_books(self, year)
 
   is_gone = @machine.disposal is some(disposal) and disposal.year <= year
   if year < @machine.year or is_gone { 0 } else { @machine.cost - @accumulated_through(year) }
-}
-
-spec fn value_on_books(schedule: Schedule, year: Int) -> Int {
-  is_held = schedule.machine.year <= year and not is_gone_by(schedule.machine, year)
-  if is_held { schedule.machine.cost - booked_through(schedule, year) } else { 0 }
 }
 
 // What a disposal comes to. The gain is negative for a loss, and the recapture is the part of a
@@ -727,10 +570,6 @@ fn total(books: Map<Text, Schedule>, figure: Figure, year: Int) -> Int fails Tot
   Int.of(maps.sum(books, schedule => schedule.figure_for(figure, year))) else fail TotalTooLarge {}
 }
 
-spec fn exact_total(books: Map<Text, Schedule>, figure: Figure, year: Int) -> Int {
-  books.entry_list().sum(entry => own_figure(entry.value, figure, year))
-}
-
 // What one machine adds to a year's total.
 fn Schedule.figure_for(self, figure: Figure, year: Int) -> Int {
   claim result == own_figure(self, figure, year)
@@ -746,23 +585,5 @@ fn Schedule.figure_for(self, figure: Figure, year: Int) -> Int {
     :gain if goes and @outcome() is some(outcome) => outcome.gain
     :recapture if goes and @outcome() is some(outcome) => outcome.recapture
     :disposed_of | :proceeds | :gain | :recapture => 0
-  }
-}
-
-spec fn own_figure(schedule: Schedule, figure: Figure, year: Int) -> Int {
-  machine = schedule.machine
-  goes = machine.disposal?.year == year
-  depreciated = maps.sum(schedule.amounts, amount => amount)
-  removed = if goes { machine.cost - depreciated } else { 0 }
-  proceeds = if goes and machine.disposal is some(disposal) { disposal.proceeds } else { 0 }
-  match figure {
-    :opening => value_on_books(schedule, year - 1)
-    :additions => if year == machine.year { machine.cost } else { 0 }
-    :depreciation => schedule.amounts.get(year) else 0
-    :disposed_of => removed
-    :closing => value_on_books(schedule, year)
-    :proceeds => proceeds
-    :gain => proceeds - removed
-    :recapture => if proceeds < removed { 0 } else { min(proceeds - removed, depreciated) }
   }
 }

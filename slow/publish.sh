@@ -8,11 +8,11 @@ trap 'rm -rf "$scratch"' EXIT
 
 # Publishing writes a file into the package's folder, so this publishes a copy.
 mkdir "$scratch/depreciation"
-cp -R package.stet depreciation.stet proofs "$scratch/depreciation"
+cp -R ./*.stet proofs "$scratch/depreciation"
 cd "$scratch/depreciation"
 stet publish ../releases 1.0 2>&1 | tee ../report.txt
 
-if grep -F "not-assumed" ../report.txt depreciation.stet proofs/*.stet > /dev/null; then
+if grep -F "not-assumed" ../report.txt ./*.stet proofs/*.stet > /dev/null; then
   echo "Programs can't assume a claim, or the warning about one was silenced."
   exit 1
 fi
