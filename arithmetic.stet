@@ -8,35 +8,40 @@ part of depreciation
 fn Schedule.new(machine: Machine, convention: Convention) -> Schedule {
   claim result.machine == machine and result.convention == convention
 
-  final_year = machine.year + machine.recovery_years
-  end_year = min(machine.disposal?.year else final_year, final_year)
+  // What the bonus leaves is depreciated like a machine that cost that much less.
   bonus = machine.bonus()
-  rest = Machine { ..machine, cost: machine.cost - bonus, bonus_percent: 0 }
-  var amounts = Map<Int, Int>(), remaining = rest.basis()
-  for year in machine.year..end_year {
-    invariant remaining >= 0 and maps.sum(amounts, amount => amount) + remaining == rest.basis()
+  cheaper = Machine { ..machine, cost: machine.cost - bonus, bonus_percent: 0 }
+
+  last = machine.last_year_booked()
+  var amounts = Map<Int, Int>(), remaining = cheaper.basis()
+  amounts.reserve(last - machine.year + 1)
+  for year in machine.year..last + 1 {
+    invariant 0 <= remaining <= cheaper.basis()
+    invariant remaining == basis_left(cheaper, convention, year)
     invariant every other: Int { amounts.has(other) == (machine.year <= other < year) }
     invariant amounts.keys() == range_list(machine.year, year)
-    invariant remaining == basis_left(rest, convention, year)
     invariant every booked_in, booked in amounts {
-      booked == amount_due(rest, convention, booked_in, basis_left(rest, convention, booked_in))
+      usual = usual_amount(machine, convention, booked_in)
+      held = booked - bonus_in(machine, booked_in)
+      held == amount_held(machine, convention, booked_in, usual) and 0 <= held <= usual
     }
 
-    // Rounding up can use up a small basis early, and a declining rate can pass the salvage value.
-    amount = min(method_amount(rest, convention, year, remaining), remaining)
-    amounts[year] = amount
-    remaining -= amount
+    invariant {
+      unbooked = if year == machine.year { remaining + bonus } else { remaining }
+      accounted_for = maps.sum(amounts, amount => amount) + unbooked
+      accounted_for <= machine.basis()
+        and (accounted_for == machine.basis() or is_gone_by(machine, year - 1))
+    }
+
+    // A year gets its amount for the time that the machine was held, and the first gets the bonus
+    // as well.
+    if_kept = kept_amount(cheaper, convention, year, remaining)
+    held = held_share(machine, convention, year, if_kept)
+    amounts[year] = if year == machine.year { held + bonus } else { held }
+    remaining -= if_kept
   }
 
-  usual = if end_year == final_year {
-    remaining
-  } else {
-    min(method_amount(rest, convention, end_year, remaining), remaining)
-  }
-
-  amounts[end_year] = held_share(machine, convention, end_year, usual)
-  amounts[machine.year] += bonus
-  proof first_year_is_due(rest, convention)
+  proof first_year_is_due(cheaper, convention)
   Schedule { machine, convention, amounts }
 }
 
@@ -51,19 +56,39 @@ fn Machine.bonus(self) -> Cents {
 // Whether the machine was disposed of in the tax year in which it was placed in service.
 fn Machine.comes_and_goes(self) -> Bool { @disposal?.year == @year }
 
-// What the machine's method gives for a year before the final one, when `remaining` of its basis
-// hasn't been depreciated yet.
+// The year in which the recovery period ends.
+fn Machine.final_year(self) -> Int { @year + @recovery_years }
+
+// A disposal ends the schedule, unless the recovery period already has.
+fn Machine.last_year_booked(self) -> Int { min(@disposal?.year else @final_year(), @final_year()) }
+
+// What a year gets if the machine is kept, when `remaining` of its basis hasn't been depreciated
+// yet. The final year gets whatever remains.
+fn kept_amount(machine: Machine, convention: Convention, year: Int, remaining: Cents) -> Cents {
+  require machine.year <= year <= machine.final_year()
+  require remaining <= machine.basis()
+
+  claim result == amount_due(machine, convention, year, remaining) and result <= remaining
+
+  if year == machine.final_year() { return remaining }
+
+  // Rounding up can use up a small basis early, and a declining rate can pass the salvage value.
+  min(method_amount(machine, convention, year, remaining), remaining)
+}
+
+// What the machine's method asks for in a year before the final one, which may be more than
+// remains.
 fn method_amount(machine: Machine, convention: Convention, year: Int, remaining: Cents) -> Cents {
-  require machine.year <= year < machine.year + machine.recovery_years
+  require machine.year <= year < machine.final_year()
   require remaining <= machine.basis()
 
   claim min(result, remaining) == amount_due(machine, convention, year, remaining)
 
   // These are all in eighths of a year.
   period = 8 * machine.recovery_years
-  first = first_year_eighths(convention, machine.quarter)
-  in_service = if year == machine.year { first } else { 8 }
-  elapsed = if year == machine.year { 0 } else { first + 8 * (year - machine.year - 1) }
+  start = point_in_year(convention, machine.quarter)
+  in_service = if year == machine.year { 8 - start } else { 8 }
+  elapsed = if year == machine.year { 0 } else { 8 * (year - machine.year) - start }
 
   spec before = half_months_before(machine, convention, year)
   prove before == 3 * elapsed
@@ -83,32 +108,36 @@ fn method_amount(machine: Machine, convention: Convention, year: Int, remaining:
   max(declining, share(remaining, in_service, period - elapsed))
 }
 
-// What a year gets of the `usual` amount, which it would have had if the machine were kept.
-fn held_share(machine: Machine, convention: Convention, year: Int, usual: Cents) -> Cents {
-  require machine.year <= year <= machine.year + machine.recovery_years
+// What a year gets of the amount that it would have had if the machine were kept. Only the year of
+// disposal gets less.
+fn held_share(machine: Machine, convention: Convention, year: Int, if_kept: Cents) -> Cents {
+  require machine.year <= year <= machine.final_year()
 
-  claim result == amount_held(machine, convention, year, usual) and result <= usual
+  claim result == amount_held(machine, convention, year, if_kept) and result <= if_kept
 
-  disposal = machine.disposal else return usual
-  if disposal.year != year { return usual }
+  disposal = machine.disposal else return if_kept
+  if disposal.year != year { return if_kept }
   if machine.comes_and_goes() { return 0 }
 
-  // These are in eighths of a year. A machine goes at the point of a year where one of the same
-  // quarter would come, and its recovery period ends at the point where it began.
-  held = 8 - first_year_eighths(convention, disposal.quarter)
-  is_final = year == machine.year + machine.recovery_years
-  covered = if is_final { 8 - first_year_eighths(convention, machine.quarter) } else { 8 }
-  share(usual, min(held, covered), covered)
+  // These are in eighths of a year. A recovery period ends at the point in a year where it began.
+  held = point_in_year(convention, disposal.quarter)
+  covered = if year == machine.final_year() {
+    point_in_year(convention, machine.quarter)
+  } else {
+    8
+  }
+
+  share(if_kept, min(held, covered), covered)
 }
 
-// How much of its first year a machine counts as in service: from the middle of the year, or from
-// the middle of its quarter. Time is counted in eighths of a year, which makes both whole numbers.
-table first_year_eighths(convention: Convention, quarter: Quarter) -> Int {
+// How far into its year a machine counts as coming or going: at the middle of the year, or at the
+// middle of the quarter. Time is counted in eighths of a year, which makes both whole numbers.
+table point_in_year(convention: Convention, quarter: Quarter) -> Int {
   :half_year   | _ => 4
-  :mid_quarter | 1 => 7
-  :mid_quarter | 2 => 5
-  :mid_quarter | 3 => 3
-  :mid_quarter | 4 => 1
+  :mid_quarter | 1 => 1
+  :mid_quarter | 2 => 3
+  :mid_quarter | 3 => 5
+  :mid_quarter | 4 => 7
 }
 
 // Takes `part / whole` of an amount, to the nearest cent. Half a cent rounds up.
