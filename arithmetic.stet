@@ -1,4 +1,6 @@
 // How the amounts and the totals are worked out. Start at `Schedule.new`.
+//
+// The claims compare this code with the `expected_` functions, which are in specification.stet.
 
 part of depreciation
 
@@ -12,7 +14,7 @@ fn Schedule.new(machine: Machine, convention: Convention) -> Schedule {
   bonus = machine.bonus()
   cheaper = Machine { ..machine, cost: machine.cost - bonus, bonus_percent: 0 }
 
-  last = machine.last_year_booked()
+  last = machine.last_booked_year()
   var amounts = Map<Int, Int>(), remaining = cheaper.basis()
   amounts.reserve(last - machine.year + 1)
   for year in machine.year..last + 1 {
@@ -21,9 +23,9 @@ fn Schedule.new(machine: Machine, convention: Convention) -> Schedule {
     invariant every other: Int { amounts.has(other) == (machine.year <= other < year) }
     invariant amounts.keys() == range_list(machine.year, year)
     invariant every booked_in, booked in amounts {
-      usual = usual_amount(machine, convention, booked_in)
+      full = expected_full_amount(machine, convention, booked_in)
       held = booked - bonus_in(machine, booked_in)
-      held == amount_held(machine, convention, booked_in, usual) and 0 <= held <= usual
+      held == expected_held_amount(machine, convention, booked_in, full) and 0 <= held <= full
     }
 
     invariant {
@@ -35,10 +37,10 @@ fn Schedule.new(machine: Machine, convention: Convention) -> Schedule {
 
     // A year gets its amount for the time that the machine was held, and the first gets the bonus
     // as well.
-    if_kept = kept_amount(cheaper, convention, year, remaining)
-    held = held_share(machine, convention, year, if_kept)
+    full = kept_amount(cheaper, convention, year, remaining)
+    held = held_amount(machine, convention, year, full)
     amounts[year] = if year == machine.year { held + bonus } else { held }
-    remaining -= if_kept
+    remaining -= full
   }
 
   proof first_year_is_due(cheaper, convention)
@@ -48,7 +50,7 @@ fn Schedule.new(machine: Machine, convention: Convention) -> Schedule {
 // The bonus that the first year takes, in cents. It stops at the basis, since a high percentage of
 // the cost would otherwise take the machine below its salvage value.
 fn Machine.bonus(self) -> Cents {
-  claim result == bonus_due(self)
+  claim result == expected_bonus(self)
 
   if @comes_and_goes() { 0 } else { min(share(@cost, @bonus_percent, 100), @basis()) }
 }
@@ -60,7 +62,7 @@ fn Machine.comes_and_goes(self) -> Bool { @disposal?.year == @year }
 fn Machine.final_year(self) -> Int { @year + @recovery_years }
 
 // A disposal ends the schedule, unless the recovery period already has.
-fn Machine.last_year_booked(self) -> Int { min(@disposal?.year else @final_year(), @final_year()) }
+fn Machine.last_booked_year(self) -> Int { min(@disposal?.year else @final_year(), @final_year()) }
 
 // What a year gets if the machine is kept, when `remaining` of its basis hasn't been depreciated
 // yet. The final year gets whatever remains.
@@ -68,7 +70,7 @@ fn kept_amount(machine: Machine, convention: Convention, year: Int, remaining: C
   require machine.year <= year <= machine.final_year()
   require remaining <= machine.basis()
 
-  claim result == amount_due(machine, convention, year, remaining) and result <= remaining
+  claim result == expected_kept_amount(machine, convention, year, remaining) and result <= remaining
 
   if year == machine.final_year() { return remaining }
 
@@ -82,7 +84,7 @@ fn method_amount(machine: Machine, convention: Convention, year: Int, remaining:
   require machine.year <= year < machine.final_year()
   require remaining <= machine.basis()
 
-  claim min(result, remaining) == amount_due(machine, convention, year, remaining)
+  claim min(result, remaining) == expected_kept_amount(machine, convention, year, remaining)
 
   // These are all in eighths of a year.
   period = 8 * machine.recovery_years
@@ -108,26 +110,22 @@ fn method_amount(machine: Machine, convention: Convention, year: Int, remaining:
   max(declining, share(remaining, in_service, period - elapsed))
 }
 
-// What a year gets of the amount that it would have had if the machine were kept. Only the year of
-// disposal gets less.
-fn held_share(machine: Machine, convention: Convention, year: Int, if_kept: Cents) -> Cents {
+// What a year gets of the `full` amount that it would have had if the machine were kept. Only the
+// year of disposal gets less.
+fn held_amount(machine: Machine, convention: Convention, year: Int, full: Cents) -> Cents {
   require machine.year <= year <= machine.final_year()
 
-  claim result == amount_held(machine, convention, year, if_kept) and result <= if_kept
+  claim result == expected_held_amount(machine, convention, year, full) and result <= full
 
-  disposal = machine.disposal else return if_kept
-  if disposal.year != year { return if_kept }
+  disposal = machine.disposal else return full
+  if disposal.year != year { return full }
   if machine.comes_and_goes() { return 0 }
 
   // These are in eighths of a year. A recovery period ends at the point in a year where it began.
   held = point_in_year(convention, disposal.quarter)
-  covered = if year == machine.final_year() {
-    point_in_year(convention, machine.quarter)
-  } else {
-    8
-  }
-
-  share(if_kept, min(held, covered), covered)
+  is_final = year == machine.final_year()
+  covered = if is_final { point_in_year(convention, machine.quarter) } else { 8 }
+  share(full, min(held, covered), covered)
 }
 
 // How far into its year a machine counts as coming or going: at the middle of the year, or at the
@@ -162,15 +160,15 @@ type Figure =
   | recapture
 
 fn total(books: Map<Text, Schedule>, figure: Figure, year: Int) -> Int fails TotalTooLarge {
-  claim succeeds == (Int.min_value() <= exact_total(books, figure, year) <= Int.max_value())
-  claim if succeeds { result == exact_total(books, figure, year) }
+  claim succeeds == (Int.min_value() <= expected_total(books, figure, year) <= Int.max_value())
+  claim if succeeds { result == expected_total(books, figure, year) }
 
-  Int.of(maps.sum(books, schedule => schedule.figure_for(figure, year))) else fail TotalTooLarge {}
+  Int.of(maps.sum(books, schedule => schedule.figure(figure, year))) else fail TotalTooLarge {}
 }
 
 // What one machine adds to a year's total.
-fn Schedule.figure_for(self, figure: Figure, year: Int) -> Int {
-  claim result == own_figure(self, figure, year)
+fn Schedule.figure(self, figure: Figure, year: Int) -> Int {
+  claim result == expected_figure(self, figure, year)
 
   goes = @machine.disposal?.year == year
   match figure {

@@ -228,25 +228,29 @@ pub type Schedule {
   claim maps.sum(@amounts, amount => amount) <= @machine.cost - @machine.salvage
   claim every _, amount in @amounts { amount >= 0 }
   claim every year: Int {
-    @amounts.has(year) == (@machine.year <= year <= last_booked_year(@machine))
+    @amounts.has(year) == (@machine.year <= year <= expected_last_booked_year(@machine))
   }
-  claim @amounts.keys() == range_list(@machine.year, last_booked_year(@machine) + 1)
+  claim @amounts.keys() == range_list(@machine.year, expected_last_booked_year(@machine) + 1)
   // The convention isn't only a label: it decides how much the first year gets.
   claim @amounts.get(@machine.year)
     == if is_gone_by(@machine, @machine.year) {
       0
     } else {
-      bonus_due(@machine) + first_year_amount(after_bonus(@machine), @convention)
+      expected_bonus(@machine) + expected_first_amount(after_bonus(@machine), @convention)
     }
   // Apart from the bonus, every year of the period but the last gets its method's amount, and the
   // last gets whatever remains. A disposal changes only its own year's.
   claim every year, amount in @amounts {
-    amount - bonus_in(@machine, year)
-      == amount_held(@machine, @convention, year, usual_amount(@machine, @convention, year))
+    amount - bonus_in(@machine, year) == expected_held_amount(
+      @machine,
+      @convention,
+      year,
+      expected_full_amount(@machine, @convention, year),
+    )
   }
   // A disposal never adds to a year's depreciation.
   claim every year, amount in @amounts {
-    amount - bonus_in(@machine, year) <= usual_amount(@machine, @convention, year)
+    amount - bonus_in(@machine, year) <= expected_full_amount(@machine, @convention, year)
   }
 
 // Returns each machine's schedule under the machine's own name, in the order given. The machines
@@ -285,7 +289,7 @@ claim never uses Schedule.new except [schedules]
 
 // The bonus taken, or 0. The first year's amount already includes it.
 pub fn Schedule.bonus(self) -> Cents {
-  claim result == bonus_due(@machine)
+  claim result == expected_bonus(@machine)
 
   // The tax return never lists a bonus that wasn't asked for, or that the books don't have.
   claim @machine.bonus_percent > 0 or result == 0
@@ -305,7 +309,7 @@ pub fn Schedule.amount_in(self, year: Int) -> Cents {
 
 // The depreciation accumulated by the end of a year.
 pub fn Schedule.accumulated_through(self, year: Int) -> Cents {
-  claim result == booked_through(self, year)
+  claim result == expected_accumulated(self, year)
   claim result <= @machine.cost - @machine.salvage
   claim is_gone_by(@machine, min(year, @machine.year + @machine.recovery_years))
     or keeps_pace(@machine, year, result)
@@ -325,7 +329,7 @@ pub fn Schedule.accumulated_through(self, year: Int) -> Cents {
 
 // The book value at the end of a year. It's 0 if the machine hasn't come by then, or has gone.
 pub fn Schedule.book_value_at_end_of(self, year: Int) -> Cents {
-  claim result == value_on_books(self, year)
+  claim result == expected_book_value(self, year)
 
   is_gone = @machine.disposal is some(disposal) and disposal.year <= year
   if year < @machine.year or is_gone { 0 } else { @machine.cost - @accumulated_through(year) }
@@ -385,18 +389,18 @@ TotalTooLarge is Shown {
 // Adds up the machines' own figures for one year, from what `schedules` returned.
 pub fn summary(books: Map<Text, Schedule>, year: Int) -> Summary fails TotalTooLarge {
   claim succeeds == every figure: Figure {
-    Int.min_value() <= exact_total(books, figure, year) <= Int.max_value()
+    Int.min_value() <= expected_total(books, figure, year) <= Int.max_value()
   }
 
   claim if succeeds {
-    result.opening == exact_total(books, :opening, year)
-      and result.additions == exact_total(books, :additions, year)
-      and result.depreciation == exact_total(books, :depreciation, year)
-      and result.disposed_of == exact_total(books, :disposed_of, year)
-      and result.closing == exact_total(books, :closing, year)
-      and result.proceeds == exact_total(books, :proceeds, year)
-      and result.gain == exact_total(books, :gain, year)
-      and result.recapture == exact_total(books, :recapture, year)
+    result.opening == expected_total(books, :opening, year)
+      and result.additions == expected_total(books, :additions, year)
+      and result.depreciation == expected_total(books, :depreciation, year)
+      and result.disposed_of == expected_total(books, :disposed_of, year)
+      and result.closing == expected_total(books, :closing, year)
+      and result.proceeds == expected_total(books, :proceeds, year)
+      and result.gain == expected_total(books, :gain, year)
+      and result.recapture == expected_total(books, :recapture, year)
   }
 
   proof books_balance(books, year, books.size)
@@ -446,7 +450,7 @@ pub proof fn years_join_up(books: Map<Text, Schedule>, year: Int) {
 
   sum_same(
     books.entry_list(),
-    entry => own_figure(entry.value, :closing, year),
-    entry => own_figure(entry.value, :opening, year + 1),
+    entry => expected_figure(entry.value, :closing, year),
+    entry => expected_figure(entry.value, :opening, year + 1),
   )
 }

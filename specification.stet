@@ -1,7 +1,9 @@
 // The rules that the package is proved against. None of this is built or run.
 //
-// It restates the code on purpose, and counts time in half months where the code counts it in
-// eighths of a year. Never have it call the code, or one slip would change both.
+// A function whose name begins with `expected_` says what the code has to give, and is named after
+// the code that it checks, as `expected_held_amount` is after `held_amount`. They restate the code
+// on purpose, and count time in half months where it counts eighths of a year. Never have them call
+// the code, or one slip would change both.
 
 part of depreciation
 
@@ -31,7 +33,7 @@ pub spec fn is_gone_by(machine: Machine, year: Int) -> Bool {
 
 // ---- Bonuses
 
-spec fn bonus_due(machine: Machine) -> Int {
+spec fn expected_bonus(machine: Machine) -> Int {
   if is_gone_by(machine, machine.year) { return 0 }
 
   min(nearest_cent(machine.cost * machine.bonus_percent, 100), machine.cost - machine.salvage)
@@ -39,12 +41,12 @@ spec fn bonus_due(machine: Machine) -> Int {
 
 // The part of a year's amount that's the bonus.
 spec fn bonus_in(machine: Machine, year: Int) -> Int {
-  if year == machine.year { bonus_due(machine) } else { 0 }
+  if year == machine.year { expected_bonus(machine) } else { 0 }
 }
 
 // What isn't taken as a bonus is depreciated like this machine.
 spec fn after_bonus(machine: Machine) -> Machine {
-  Machine { ..machine, cost: machine.cost - bonus_due(machine), bonus_percent: 0 }
+  Machine { ..machine, cost: machine.cost - expected_bonus(machine), bonus_percent: 0 }
 }
 
 pub spec fn differ_only_in_bonuses(before: Map<Text, Machine>, after: Map<Text, Machine>) -> Bool {
@@ -57,32 +59,43 @@ pub spec fn differ_only_in_bonuses(before: Map<Text, Machine>, after: Map<Text, 
 // ---- Amounts
 
 // The final year of the recovery period, or the year of disposal if that's earlier.
-spec fn last_booked_year(machine: Machine) -> Int {
+spec fn expected_last_booked_year(machine: Machine) -> Int {
   final_year = machine.year + machine.recovery_years
   if machine.disposal is some(disposal) { min(disposal.year, final_year) } else { final_year }
 }
 
-// How much of its `usual` amount a year of the schedule gets, for the time that the machine was
+// How much of its `full` amount a year of the schedule gets, for the time that the machine was
 // held.
-spec fn amount_held(machine: Machine, convention: Convention, year: Int, usual: Int) -> Int {
-  disposal = machine.disposal else return usual
-  if disposal.year != year { return usual }
+spec fn expected_held_amount(
+  machine: Machine,
+  convention: Convention,
+  year: Int,
+  full: Int,
+) -> Int {
+  disposal = machine.disposal else return full
+  if disposal.year != year { return full }
   if year == machine.year { return 0 }
 
   held = if convention is :half_year { 12 } else { 6 * disposal.quarter - 3 }
   covered = half_months_before(machine, convention, year + 1)
     - half_months_before(machine, convention, year)
-  if held >= covered { usual } else { nearest_cent(usual * held, covered) }
+  if held >= covered { full } else { nearest_cent(full * held, covered) }
 }
 
-// What a year of the schedule gets, apart from the bonus, if the machine is kept.
-spec fn usual_amount(machine: Machine, convention: Convention, year: Int) -> Int {
-  rest = after_bonus(machine)
-  amount_due(rest, convention, year, basis_left(rest, convention, year))
+// A year's amount before any disposal cuts it, and apart from the bonus. It's what `kept_amount`
+// has to give when `Schedule.new` reaches that year.
+spec fn expected_full_amount(machine: Machine, convention: Convention, year: Int) -> Int {
+  cheaper = after_bonus(machine)
+  expected_kept_amount(cheaper, convention, year, basis_left(cheaper, convention, year))
 }
 
 // What a kept machine's year should get, if it begins with `left` of the basis to depreciate.
-spec fn amount_due(machine: Machine, convention: Convention, year: Int, left: Int) -> Int {
+spec fn expected_kept_amount(
+  machine: Machine,
+  convention: Convention,
+  year: Int,
+  left: Int,
+) -> Int {
   life = 24 * machine.recovery_years
   before = half_months_before(machine, convention, year)
   after = half_months_before(machine, convention, year + 1)
@@ -108,11 +121,12 @@ spec fn basis_left(machine: Machine, convention: Convention, year: Int) -> Int {
   if year <= machine.year { return machine.cost - machine.salvage }
 
   left = basis_left(machine, convention, year - 1)
-  left - amount_due(machine, convention, year - 1, left)
+  left - expected_kept_amount(machine, convention, year - 1, left)
 }
 
-// A full year's depreciation for the half months that the convention allows, to the nearest cent.
-spec fn first_year_amount(machine: Machine, convention: Convention) -> Int {
+// A second formula for the first year alone: a whole year's depreciation for the half months that
+// the convention allows, to the nearest cent.
+spec fn expected_first_amount(machine: Machine, convention: Convention) -> Int {
   basis = machine.cost - machine.salvage
   half_months = if convention is :half_year { 12 } else { 3 + 6 * (4 - machine.quarter) }
   doubled = match machine.method {
@@ -145,8 +159,8 @@ spec fn nearest_cent(cents: Int, divisor: Int) -> Int {
 // ---- Limits that hold whatever the method and the convention
 
 // No year, not even the last, takes more than twice an even share of the cost, apart from the bonus
-// and half a cent of rounding for each year so far. Unlike `amount_due`, this knows no method or
-// convention.
+// and half a cent of rounding for each year so far. Unlike `expected_kept_amount`, this knows no
+// method or convention.
 spec fn is_no_spike(machine: Machine, year: Int, amount: Int) -> Bool {
   years_booked = max(year - machine.year + 1, 0)
   machine.recovery_years * (2 * amount - years_booked) <= 4 * machine.cost
@@ -164,31 +178,31 @@ spec fn keeps_pace(machine: Machine, year: Int, accumulated: Int) -> Bool {
 
 // ---- Book values and summaries
 
-spec fn booked_through(schedule: Schedule, year: Int) -> Int {
+spec fn expected_accumulated(schedule: Schedule, year: Int) -> Int {
   schedule.amounts.entry_list().sum(entry => if entry.key <= year { entry.value } else { 0 })
 }
 
-spec fn value_on_books(schedule: Schedule, year: Int) -> Int {
+spec fn expected_book_value(schedule: Schedule, year: Int) -> Int {
   is_held = schedule.machine.year <= year and not is_gone_by(schedule.machine, year)
-  if is_held { schedule.machine.cost - booked_through(schedule, year) } else { 0 }
+  if is_held { schedule.machine.cost - expected_accumulated(schedule, year) } else { 0 }
 }
 
-spec fn exact_total(books: Map<Text, Schedule>, figure: Figure, year: Int) -> Int {
-  books.entry_list().sum(entry => own_figure(entry.value, figure, year))
+spec fn expected_total(books: Map<Text, Schedule>, figure: Figure, year: Int) -> Int {
+  books.entry_list().sum(entry => expected_figure(entry.value, figure, year))
 }
 
-spec fn own_figure(schedule: Schedule, figure: Figure, year: Int) -> Int {
+spec fn expected_figure(schedule: Schedule, figure: Figure, year: Int) -> Int {
   machine = schedule.machine
   goes = machine.disposal?.year == year
   depreciated = maps.sum(schedule.amounts, amount => amount)
   removed = if goes { machine.cost - depreciated } else { 0 }
   proceeds = if goes and machine.disposal is some(disposal) { disposal.proceeds } else { 0 }
   match figure {
-    :opening => value_on_books(schedule, year - 1)
+    :opening => expected_book_value(schedule, year - 1)
     :additions => if year == machine.year { machine.cost } else { 0 }
     :depreciation => schedule.amounts.get(year) else 0
     :disposed_of => removed
-    :closing => value_on_books(schedule, year)
+    :closing => expected_book_value(schedule, year)
     :proceeds => proceeds
     :gain => proceeds - removed
     :recapture => if proceeds < removed { 0 } else { min(proceeds - removed, depreciated) }

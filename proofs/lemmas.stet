@@ -23,8 +23,8 @@ proof fn rate_in_half_months(book_value: Int, percent: Int, part: Int, whole: In
 
 // The rule for every year agrees with the first year's own formula.
 proof fn first_year_is_due(machine: Machine, convention: Convention) {
-  claim amount_due(machine, convention, machine.year, machine.cost - machine.salvage)
-    == first_year_amount(machine, convention)
+  claim expected_kept_amount(machine, convention, machine.year, machine.cost - machine.salvage)
+    == expected_first_amount(machine, convention)
 }
 
 // What's left is at most the basis's share for the time that's left, plus half a cent for each year
@@ -54,7 +54,7 @@ proof fn one_year_keeps_pace(machine: Machine, convention: Convention, year: Int
   spec rounded = year - machine.year
   spec time_left = life - half_months_before(machine, convention, year)
   spec time_after = life - half_months_before(machine, convention, year + 1)
-  spec amount = amount_due(machine, convention, year, left)
+  spec amount = expected_kept_amount(machine, convention, year, left)
 
   require 0 <= rounded <= machine.recovery_years and 0 <= left <= basis
   require life * (2 * left - rounded) <= 2 * basis * time_left
@@ -105,27 +105,27 @@ proof fn share_of_share(a: Int, b: Int, c: Int, part: Int, span: Int, whole: Int
 
 proof fn schedule_has_no_spike(schedule: Schedule, year: Int) {
   spec machine = schedule.machine
-  spec rest = after_bonus(machine)
+  spec cheaper = after_bonus(machine)
 
   claim is_no_spike(machine, year, (schedule.amounts.get(year) else 0) - bonus_in(machine, year))
 
   if schedule.amounts.has(year) {
-    left_fits_time_left(rest, schedule.convention, year)
+    left_fits_time_left(cheaper, schedule.convention, year)
     one_year_keeps_pace(
-      rest,
+      cheaper,
       schedule.convention,
       year,
-      basis_left(rest, schedule.convention, year),
+      basis_left(cheaper, schedule.convention, year),
     )
-    prove is_no_spike(rest, year, usual_amount(machine, schedule.convention, year))
-    prove is_no_spike(rest, year, schedule.amounts[year] - bonus_in(machine, year))
+    prove is_no_spike(cheaper, year, expected_full_amount(machine, schedule.convention, year))
+    prove is_no_spike(cheaper, year, schedule.amounts[year] - bonus_in(machine, year))
   }
 }
 
 // Of the first `count` amounts, those up to `year` add up to what's gone from the basis by then.
 proof fn booked_so_far(schedule: Schedule, year: Int, count: Int) {
   require 1 <= count <= schedule.amounts.size and year >= schedule.machine.year
-  require not is_gone_by(schedule.machine, min(year, last_booked_year(schedule.machine)))
+  require not is_gone_by(schedule.machine, min(year, expected_last_booked_year(schedule.machine)))
   decreases count
 
   spec machine = schedule.machine
@@ -142,17 +142,17 @@ proof fn booked_so_far(schedule: Schedule, year: Int, count: Int) {
 
 proof fn schedule_keeps_pace(schedule: Schedule, year: Int) {
   spec machine = schedule.machine
-  spec rest = after_bonus(machine)
+  spec cheaper = after_bonus(machine)
   spec through = min(year, machine.year + machine.recovery_years)
   spec is_cut_short = is_gone_by(machine, through)
 
-  claim is_cut_short or keeps_pace(machine, year, booked_through(schedule, year))
+  claim is_cut_short or keeps_pace(machine, year, expected_accumulated(schedule, year))
 
   if year >= machine.year and not is_cut_short {
-    spec left = basis_left(rest, schedule.convention, through + 1)
+    spec left = basis_left(cheaper, schedule.convention, through + 1)
     booked_so_far(schedule, year, schedule.amounts.size)
-    left_fits_time_left(rest, schedule.convention, through + 1)
-    bonus_keeps_pace(machine, year, rest.cost - rest.salvage - left)
+    left_fits_time_left(cheaper, schedule.convention, through + 1)
+    bonus_keeps_pace(machine, year, cheaper.cost - cheaper.salvage - left)
   }
 }
 
@@ -160,7 +160,7 @@ proof fn schedule_keeps_pace(schedule: Schedule, year: Int) {
 proof fn bonus_keeps_pace(machine: Machine, year: Int, accumulated: Int) {
   require keeps_pace(after_bonus(machine), year, accumulated)
 
-  claim keeps_pace(machine, year, bonus_due(machine) + accumulated)
+  claim keeps_pace(machine, year, expected_bonus(machine) + accumulated)
 }
 
 // The first `count` machines add the same to the forty percent test, whatever their bonuses.
@@ -202,11 +202,11 @@ proof fn booked_in_one_year(schedule: Schedule, year: Int, count: Int) {
 }
 
 proof fn machine_balances(schedule: Schedule, year: Int) {
-  claim own_figure(schedule, :opening, year)
-      + own_figure(schedule, :additions, year)
-      - own_figure(schedule, :depreciation, year)
-      - own_figure(schedule, :disposed_of, year)
-    == own_figure(schedule, :closing, year)
+  claim expected_figure(schedule, :opening, year)
+      + expected_figure(schedule, :additions, year)
+      - expected_figure(schedule, :depreciation, year)
+      - expected_figure(schedule, :disposed_of, year)
+    == expected_figure(schedule, :closing, year)
 
   booked_in_one_year(schedule, year, schedule.amounts.size)
 }
@@ -218,11 +218,11 @@ proof fn books_balance(books: Map<Text, Schedule>, year: Int, count: Int) {
 
   spec entries = books.entry_list()[..count]
 
-  claim entries.sum(entry => own_figure(entry.value, :opening, year))
-      + entries.sum(entry => own_figure(entry.value, :additions, year))
-      - entries.sum(entry => own_figure(entry.value, :depreciation, year))
-      - entries.sum(entry => own_figure(entry.value, :disposed_of, year))
-    == entries.sum(entry => own_figure(entry.value, :closing, year))
+  claim entries.sum(entry => expected_figure(entry.value, :opening, year))
+      + entries.sum(entry => expected_figure(entry.value, :additions, year))
+      - entries.sum(entry => expected_figure(entry.value, :depreciation, year))
+      - entries.sum(entry => expected_figure(entry.value, :disposed_of, year))
+    == entries.sum(entry => expected_figure(entry.value, :closing, year))
 
   if count > 0 {
     books_balance(books, year, count - 1)
