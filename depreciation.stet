@@ -9,7 +9,7 @@ pub module
 import maps
 
 part arithmetic, specification
-part proofs/lemmas
+part proofs/amounts, proofs/balance, proofs/convention, proofs/pace
 
 must be proved
 
@@ -303,7 +303,7 @@ pub fn Schedule.amount_in(self, year: Int) -> Cents {
   claim result == if @amounts.has(year) { @amounts[year] } else { 0 }
   claim is_no_spike(@machine, year, result - bonus_in(@machine, year))
 
-  proof schedule_has_no_spike(self, year)
+  proof amount_in_is_no_spike(self, year)
   @amounts.get(year) else 0
 }
 
@@ -323,7 +323,7 @@ pub fn Schedule.accumulated_through(self, year: Int) -> Cents {
     if @amounts.key_at(at) <= year { total += @amounts.value_at(at) }
   }
 
-  proof schedule_keeps_pace(self, year)
+  proof accumulated_through_keeps_pace(self, year)
   total
 }
 
