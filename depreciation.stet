@@ -227,10 +227,12 @@ pub type Schedule {
   }
   claim maps.sum(@amounts, amount => amount) <= @machine.cost - @machine.salvage
   claim every _, amount in @amounts { amount >= 0 }
+  claim @amounts.keys() == range_list(@machine.year, expected_last_booked_year(@machine) + 1)
+  // This follows from the keys, but an importer's proof can't work that out, and needs it to know
+  // which years it can look up. test/guarantees.sh has one that does.
   claim every year: Int {
     @amounts.has(year) == (@machine.year <= year <= expected_last_booked_year(@machine))
   }
-  claim @amounts.keys() == range_list(@machine.year, expected_last_booked_year(@machine) + 1)
   // The convention isn't only a label: it decides how much the first year gets.
   claim @amounts.get(@machine.year)
     == if is_gone_by(@machine, @machine.year) {
@@ -257,7 +259,6 @@ pub type Schedule {
 // may be of several years, but those of one year decide its convention together, so pass all of
 // them. Fill the map with `maps.insert`, so that a repeated name fails and no machine is lost.
 pub fn schedules(machines: Map<Text, Machine>) -> Map<Text, Schedule> {
-  claim every name: Text { result.has(name) == machines.has(name) }
   claim result.keys() == machines.keys()
   claim every name, schedule in result { machines.get(name) == schedule.machine }
   claim every _, schedule in result {
@@ -442,6 +443,9 @@ pub proof fn bonuses_change_nothing_else(
 
 // One year's closing value is the next one's opening value.
 pub proof fn years_join_up(books: Map<Text, Schedule>, year: Int) {
+  // Importers need the lower limit, though every Int that code can hold meets it. A proof's numbers
+  // have no limits, and `summary` takes only those that fit. Stet infers that here, but doesn't let
+  // an importer assume a claim whose limits were inferred, so slow/publish.sh would fail.
   require Int.min_value() <= year < Int.max_value()
 
   claim if summary(books, year) returns earlier and summary(books, year + 1) returns later {

@@ -92,6 +92,10 @@ pub proof fn each_has_its_schedule(machines: Map<Text, Machine>, name: Text) {
   claim schedules(machines)[name].convention == convention_for(machines, machines[name].year)
 }
 
+pub proof fn names_are_the_same(machines: Map<Text, Machine>) {
+  claim every name: Text { schedules(machines).has(name) == machines.has(name) }
+}
+
 // Inside a closure, a claim needs the condition that the README gives.
 pub proof fn no_fleet_loses_one(fleets: List<Map<Text, Machine>>, name: Text) {
   require every fleet in fleets { schedules(fleet) returns _ }
@@ -115,6 +119,15 @@ pub proof fn years_are_in_order(schedule: Schedule) {
 
   claim schedule.amounts.keys()
     == range_list(machine.year, min(machine.disposal?.year else final_year, final_year) + 1)
+}
+
+// Stet can't get this from the keys, so it needs the package's own claim about `has`.
+pub proof fn each_year_has_an_amount(schedule: Schedule, year: Int) {
+  spec machine = schedule.machine
+  spec final_year = machine.year + machine.recovery_years
+
+  claim schedule.amounts.has(year)
+    == (machine.year <= year <= min(machine.disposal?.year else final_year, final_year))
 }
 
 pub proof fn readers_agree(schedule: Schedule, year: Int) {
