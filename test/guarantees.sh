@@ -2,14 +2,7 @@
 # A program can make every call, rely on each guarantee that the README calls proved, and be
 # released. The package's own proofs can't show that, since a program proves them again without the
 # help of the package's `must` lines.
-set -eu
-
-package=$PWD
-program=$(mktemp -d)
-trap 'rm -rf "$program"' EXIT
-cd "$program"
-stet new . tool empty
-stet add "$package" farm/depreciation
+. test/support/new_program.sh
 
 cat > src/main.stet <<'END'
 must be proved
@@ -103,7 +96,7 @@ pub proof fn no_fleet_loses_one(fleets: List<Map<Text, Machine>>, name: Text) {
   claim fleets.count(fleet => schedules(fleet).has(name)) == fleets.count(fleet => fleet.has(name))
 }
 
-// test/bonus.sh cites this proof in a lemma. Here it's a step in code.
+// test/citing_bonus_proof.sh cites this proof in a lemma. Here it's a step in code.
 pub fn keeps_convention(before: Map<Text, Machine>, after: Map<Text, Machine>, name: Text) -> Bool {
   proved require before.has(name) and depreciation.differ_only_in_bonuses(before, after)
 
@@ -218,7 +211,6 @@ fn main() {
 }
 END
 
-stet release
-test "$(out/main)" = "half_year 2500000 990000
+release_prints "half_year 2500000 990000
 1120000 460000 1810000
 990000 740000"

@@ -1,13 +1,6 @@
 #!/bin/sh
 # Callers copy the README's examples, so this runs them in a new program that has added the package.
-set -eu
-
-package=$PWD
-program=$(mktemp -d)
-trap 'rm -rf "$program"' EXIT
-cd "$program"
-stet new . tool empty
-stet add "$package" farm/depreciation
+. test/support/new_program.sh
 
 for n in 1 2 3; do
   awk -v n=$n '/^```/ { inside = ($0 == "```stet" && ++seen == n); next } inside' \

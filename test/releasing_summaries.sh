@@ -1,13 +1,6 @@
 #!/bin/sh
 # A program that asks for a summary is released if its own claims are true, and only then.
-set -eu
-
-package=$PWD
-program=$(mktemp -d)
-trap 'rm -rf "$program"' EXIT
-cd "$program"
-stet new . tool empty
-stet add "$package" farm/depreciation
+. test/support/new_program.sh
 
 # Writes a program that has the lines on standard input, and a main with these lines.
 write_program() {
@@ -26,11 +19,6 @@ fn main() {
   $1
 }
 END
-}
-
-release_prints() {
-  stet release
-  test "$(out/main)" = "$1"
 }
 
 kept='Machine.new(28_000_00, 3_000_00, 3, :straight_line, 2026, 2)'

@@ -1,14 +1,7 @@
 #!/bin/sh
 # A program that was written before there were disposals or bonuses still builds, and still proves
 # its own claims from the package's.
-set -eu
-
-package=$PWD
-program=$(mktemp -d)
-trap 'rm -rf "$program"' EXIT
-cd "$program"
-stet new . tool empty
-stet add "$package" farm/depreciation
+. test/support/new_program.sh
 
 cat > src/main.stet <<'END'
 import maps

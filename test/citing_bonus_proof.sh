@@ -1,13 +1,6 @@
 #!/bin/sh
 # A program that cites the proof that a bonus changes nothing else is released.
-set -eu
-
-package=$PWD
-program=$(mktemp -d)
-trap 'rm -rf "$program"' EXIT
-cd "$program"
-stet new . tool empty
-stet add "$package" farm/depreciation
+. test/support/new_program.sh
 
 cat > src/main.stet <<'END'
 import maps
@@ -42,6 +35,5 @@ fn main() {
 }
 END
 
-stet release
-test "$(out/main)" = "mid_quarter mid_quarter 1050000
+release_prints "mid_quarter mid_quarter 1050000
 mid_quarter mid_quarter 1050000"
