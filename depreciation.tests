@@ -1,14 +1,7 @@
-// A valid machine, of which a test names only the figures that matter to it.
-fn machine(
-  cost: Int = 10_000_00,
-  salvage: Int = 0,
-  recovery_years: Int = 5,
-  method: Method = :straight_line,
-  year: Int = 2026,
-  quarter: Int = 1,
-) -> Machine {
-  Machine.new(cost, salvage, recovery_years, method, year, quarter)
-}
+// Machines, conventions and the amounts of a kept machine. Only this file sees the package's
+// private names, so its tests can pick a convention with `Schedule.new`. Those in tests/ see what a
+// user does.
+import ./tests/helpers { fleet, machine }
 
 test "a machine's basis is its cost less its salvage value" {
   expect machine(cost: 500, salvage: 120).basis() == 380
@@ -43,12 +36,6 @@ test "each reason is worded for a bookkeeper" {
     "recovery_period_too_short: the recovery period is less than a year",
     "recovery_period_too_long: the recovery period ends after the year 9999",
   ]
-}
-
-fn fleet(machines: [Machine]) -> Map<Text, Machine> {
-  var by_name = Map<Text, Machine>()
-  for index, each_one in machines { by_name["machine {index}"] = each_one }
-  by_name
 }
 
 test "exactly forty percent is half-year, and a cent more is mid-quarter" {

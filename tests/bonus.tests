@@ -1,6 +1,6 @@
 // First-year bonuses, as the package's users see them.
 import depreciation { InvalidBonus, Machine }
-import ./helpers { alone, baler, figures, plain, together, totals, tractor }
+import ./helpers { alone, baler, machine, outcome_of, together, totals, tractor }
 
 test "a percentage from 0 to 100 is kept as it was given" {
   expect baler().bonus_percent == 0
@@ -63,19 +63,19 @@ test "a sale recaptures the bonus, whichever of the two is recorded first" {
 
   expect schedule.bonus() == 5_100_000
   expect schedule.amounts.values() == [5_221_429, 936_735, 418_185]
-  expect figures(schedule) == (1_923_651, 2_076_349, 2_076_349)
+  expect outcome_of(schedule) == (1_923_651, 2_076_349, 2_076_349)
 }
 
 test "a sale in the final year takes its share of what the bonus left, and changes no earlier year" {
-  rig = plain(24_000_00, 3, 2026, 3).with_bonus(50)
-  pump = plain(24_000_00, 3, 2026, 4)
+  rig = machine(cost: 24_000_00, recovery_years: 3, quarter: 3).with_bonus(50)
+  pump = machine(cost: 24_000_00, recovery_years: 3, quarter: 4)
   kept = together([rig, pump])
   sold = together([rig.with_disposal(2029, 1, 5_000_00), pump])
 
   expect sold.all((_, schedule) => schedule.convention == :mid_quarter)
   expect kept["machine 0"].amount_in(2029) == 250_000
   expect sold["machine 0"].amounts.values() == [1_350_000, 400_000, 400_000, 50_000]
-  expect figures(sold["machine 0"]) == (200_000, 300_000, 300_000)
+  expect outcome_of(sold["machine 0"]) == (200_000, 300_000, 300_000)
   expect totals(sold, 2029) == [950_000, 0, 750_000, 200_000, 0, 500_000, 300_000, 300_000]
   expect totals(each(kept, sold), 2028) == [2_150_000, 0, 1_200_000, 0, 950_000, 0, 0, 0]
 }
@@ -88,8 +88,8 @@ test "a bonus of 100% leaves the later years in the schedule, with 0" {
 }
 
 test "the forty percent test is made before any bonus" {
-  planter = plain(60_000_00, 5, 2026, 1)
-  pump = plain(50_000_00, 5, 2026, 4)
+  planter = machine(cost: 60_000_00, quarter: 1)
+  pump = machine(cost: 50_000_00, quarter: 4)
   schedules = together([planter, pump.with_bonus(80)]).values()
   expect schedules.all(schedule => schedule.convention == :mid_quarter)
   expect schedules.map(schedule => schedule.amount_in(2026)) == [1_050_000, 4_025_000]
@@ -97,7 +97,7 @@ test "the forty percent test is made before any bonus" {
   expect schedules[0] == together([planter, pump])["machine 0"]
 
   // Nor does a bonus on an early machine make a small late one count for more.
-  expect together([planter.with_bonus(100), plain(1, 5, 2026, 4)])
+  expect together([planter.with_bonus(100), machine(cost: 1, quarter: 4)])
     .all((_, schedule) => schedule.convention == :half_year)
 }
 
@@ -111,7 +111,7 @@ test "a machine that comes and goes in one year takes no bonus" {
 
   expect schedule.amounts == Map.of_pairs([(2026, 0)])
   expect schedule.bonus() == 0
-  expect figures(schedule) == (2_800_000, -200_000, 0)
+  expect outcome_of(schedule) == (2_800_000, -200_000, 0)
 }
 
 test "a machine that comes and goes at a profit has no bonus to recapture" {
@@ -119,26 +119,26 @@ test "a machine that comes and goes at a profit has no bonus to recapture" {
   schedule = books["machine 0"]
   expect schedule.amounts == Map.of_pairs([(2026, 0)])
   expect schedule.bonus() == 0
-  expect figures(schedule) == (2_800_000, 200_000, 0)
+  expect outcome_of(schedule) == (2_800_000, 200_000, 0)
   expect totals(books, 2026) == [0, 2_800_000, 0, 2_800_000, 0, 3_000_000, 200_000, 0]
 }
 
 test "a bonus of under half a cent is 0, and one of half a cent is 1" {
-  under = alone(plain(49, 1, 2026, 1).with_bonus(1))
+  under = alone(machine(cost: 49, recovery_years: 1).with_bonus(1))
   expect under.bonus() == 0
   expect under.amounts.values() == [25, 24]
 
-  half = alone(plain(50, 1, 2026, 1).with_bonus(1))
+  half = alone(machine(cost: 50, recovery_years: 1).with_bonus(1))
   expect half.bonus() == 1
   expect half.amounts.values() == [26, 24]
 }
 
 test "half a cent of a bonus rounds up, even at the largest cost" {
-  tool = alone(plain(1001, 1, 2026, 1).with_bonus(50))
+  tool = alone(machine(cost: 1001, recovery_years: 1).with_bonus(50))
   expect tool.bonus() == 501
   expect tool.amounts.values() == [751, 250]
 
-  costly = alone(plain(Int.max_value(), 1, 2026, 1).with_bonus(50))
+  costly = alone(machine(cost: Int.max_value(), recovery_years: 1).with_bonus(50))
   expect costly.bonus() == 4_611_686_018_427_387_904
   expect costly.amounts.values() == [6_917_529_027_641_081_856, 2_305_843_009_213_693_951]
 }

@@ -1,6 +1,6 @@
 // Disposals and year-end summaries, as the package's users see them.
 import depreciation { InvalidDisposal, Machine, Schedule, TotalTooLarge, summary }
-import ./helpers { alone, baler, figures, plain, together, totals, tractor }
+import ./helpers { alone, baler, machine, outcome_of, together, totals, tractor }
 
 test "a disposal is kept as it was given" {
   expect baler().disposal is none
@@ -61,7 +61,7 @@ test "mid-quarter holds a machine to the middle of the disposal's quarter" {
   expect schedule.convention == :mid_quarter
   expect schedule.amounts.values() == [303_571, 2_341_837, 1_045_463]
 
-  rig = plain(1600, 2, 2026, 4)
+  rig = machine(cost: 1600, recovery_years: 2, quarter: 4)
   expect [1, 2, 3, 4].map(quarter => alone(rig.with_disposal(2027, quarter, 0)).amount_in(2027))
     == [100, 300, 500, 700]
 }
@@ -69,8 +69,8 @@ test "mid-quarter holds a machine to the middle of the disposal's quarter" {
 // Both go in their final year: the rig before its recovery period runs out, and the mower after.
 fn with_rig_and_mower_scrapped() -> Map<Text, Schedule> {
   together([
-    plain(24_000_00, 3, 2026, 4).with_disposal(2029, 2, 0),
-    plain(10_000_00, 3, 2026, 1).with_disposal(2029, 3, 0),
+    machine(cost: 24_000_00, recovery_years: 3, quarter: 4).with_disposal(2029, 2, 0),
+    machine(cost: 10_000_00, recovery_years: 3, quarter: 1).with_disposal(2029, 3, 0),
   ])
 }
 
@@ -90,9 +90,9 @@ test "a disposal after the recovery period leaves the amounts as they are" {
 // The schedules of a planter, a mower and a pump, of which the planter is sold.
 fn with_planter_sold(year: Int, quarter: Int) -> Map<Text, Schedule> {
   together([
-    plain(60_000_00, 5, 2026, 1).with_disposal(year, quarter, 55_000_00),
-    plain(30_000_00, 5, 2026, 2),
-    plain(25_000_00, 5, 2026, 4),
+    machine(cost: 60_000_00, quarter: 1).with_disposal(year, quarter, 55_000_00),
+    machine(cost: 30_000_00, quarter: 2),
+    machine(cost: 25_000_00, quarter: 4),
   ])
 }
 
@@ -104,7 +104,7 @@ test "a machine that comes and goes in one year gets 0, and is left out of that 
 }
 
 test "a machine that comes and goes in the last quarter is left out of that quarter's basis too" {
-  wreck = plain(90_000_00, 5, 2026, 4).with_disposal(2026, 4, 0)
+  wreck = machine(cost: 90_000_00, quarter: 4).with_disposal(2026, 4, 0)
   expect together([wreck, baler()]).all((_, schedule) => schedule.convention == :half_year)
   expect alone(wreck).convention == :half_year
 }
@@ -116,28 +116,30 @@ test "a disposal in a later year changes no convention" {
 }
 
 test "a gain is recaptured, up to all of the depreciation" {
-  expect figures(alone(baler().with_disposal(2028, 1, 15_000_00))) == (1_133_333, 366_667, 366_667)
-  expect figures(alone(baler().with_disposal(2032, 3, 30_000_00)))
+  expect outcome_of(alone(baler().with_disposal(2028, 1, 15_000_00)))
+    == (1_133_333, 366_667, 366_667)
+  expect outcome_of(alone(baler().with_disposal(2032, 3, 30_000_00)))
     == (300_000, 2_700_000, 2_500_000)
 }
 
 test "a loss is a negative gain, and has no recapture" {
-  expect figures(alone(tractor().with_disposal(2029, 3, 40_000_00))) == (4_809_129, -809_129, 0)
-  expect figures(with_planter_sold(2026, 3)["machine 0"]) == (6_000_000, -500_000, 0)
+  expect outcome_of(alone(tractor().with_disposal(2029, 3, 40_000_00))) == (4_809_129, -809_129, 0)
+  expect outcome_of(with_planter_sold(2026, 3)["machine 0"]) == (6_000_000, -500_000, 0)
 }
 
 test "a sale at exactly the book value has an outcome, with no gain and no recapture" {
-  expect figures(alone(baler().with_disposal(2028, 1, 1_133_333))) == (1_133_333, 0, 0)
+  expect outcome_of(alone(baler().with_disposal(2028, 1, 1_133_333))) == (1_133_333, 0, 0)
 }
 
 test "a machine that's scrapped loses just what hadn't been depreciated" {
-  expect with_rig_and_mower_scrapped().values().map(figures) == [(400_000, -400_000, 0), (0, 0, 0)]
+  expect with_rig_and_mower_scrapped().values().map(outcome_of)
+    == [(400_000, -400_000, 0), (0, 0, 0)]
 }
 
 test "the largest gain and the largest loss are exact" {
   most = Int.max_value()
-  expect figures(alone(plain(most, 5, 2026, 1).with_disposal(2026, 1, 0))) == (most, -most, 0)
-  expect figures(alone(plain(most, 5, 2026, 1).with_disposal(2031, 1, most))) == (0, most, most)
+  expect outcome_of(alone(machine(cost: most).with_disposal(2026, 1, 0))) == (most, -most, 0)
+  expect outcome_of(alone(machine(cost: most).with_disposal(2031, 1, most))) == (0, most, most)
 }
 
 test "a kept machine has no outcome" { expect alone(baler()).outcome() is none }
@@ -194,14 +196,14 @@ test "any year has a summary" {
 }
 
 test "a schedule can end in 9999, and no later" {
-  books = together([plain(100, 1, 9998, 1)])
+  books = together([machine(cost: 100, recovery_years: 1, year: 9998)])
   expect books["machine 0"].amounts == Map.of_pairs([(9998, 50), (9999, 50)])
   expect totals(books, 9999) == [50, 0, 50, 0, 0, 0, 0, 0]
-  expect plain(100, 1, 9999, 1) fails :recovery_period_too_long
+  expect machine(cost: 100, recovery_years: 1, year: 9999) fails :recovery_period_too_long
 }
 
 test "a total that's too large refuses only its own year's summary" {
-  costly = plain(Int.max_value(), 5, 2026, 1)
+  costly = machine(cost: Int.max_value())
   books = together([costly, costly])
   expect books.values().map(schedule => schedule.accumulated_through(2031))
     == [Int.max_value(), Int.max_value()]
@@ -216,10 +218,10 @@ test "a total that's too large refuses only its own year's summary" {
 
 test "one cent too many in the proceeds is refused, and isn't lost" {
   most = Int.max_value()
-  sold = plain(10, 1, 2026, 1).with_disposal(2030, 1, most)
+  sold = machine(cost: 10, recovery_years: 1).with_disposal(2030, 1, most)
   expect totals(together([sold]), 2030) == [0, 0, 0, 0, 0, most, most, 10]
   expect summary(
-    together([sold, plain(10, 1, 2026, 1).with_disposal(2030, 1, 1)]),
+    together([sold, machine(cost: 10, recovery_years: 1).with_disposal(2030, 1, 1)]),
     2030,
   ) fails TotalTooLarge {}
 }

@@ -1,24 +1,33 @@
-// The machines and the readers that the tests of disposals and of bonuses share.
-import depreciation { Machine, Schedule, Summary, summary }
+// The machines and the readers that the package's tests share.
+import depreciation { Machine, Method, Schedule, Summary, schedules, summary }
+
+// A machine of which a test names only the figures that matter to it.
+pub fn machine(
+  cost: Int = 10_000_00,
+  salvage: Int = 0,
+  recovery_years: Int = 5,
+  method: Method = :straight_line,
+  year: Int = 2026,
+  quarter: Int = 1,
+) -> Machine {
+  Machine.new(cost, salvage, recovery_years, method, year, quarter)
+}
 
 pub fn baler() -> Machine { Machine.new(28_000_00, 3_000_00, 3, :straight_line, 2026, 2) }
 pub fn tractor() -> Machine { Machine.new(85_000_00, 0, 7, :declining_200, 2027, 4) }
 
-// A machine that's depreciated in a straight line, and has no salvage value.
-pub fn plain(cost: Int, recovery_years: Int, year: Int, quarter: Int) -> Machine {
-  Machine.new(cost, 0, recovery_years, :straight_line, year, quarter)
-}
-
-pub fn together(machines: [Machine]) -> Map<Text, Schedule> {
+// Names the machines "machine 0", "machine 1" and so on.
+pub fn fleet(machines: [Machine]) -> Map<Text, Machine> {
   var by_name = Map<Text, Machine>()
-  for index, machine in machines { by_name["machine {index}"] = machine }
-  depreciation.schedules(by_name)
+  for index, each_one in machines { by_name["machine {index}"] = each_one }
+  by_name
 }
 
+pub fn together(machines: [Machine]) -> Map<Text, Schedule> { schedules(fleet(machines)) }
 pub fn alone(machine: Machine) -> Schedule { together([machine])["machine 0"] }
 
 // The book value at disposal, the gain and the recapture.
-pub fn figures(schedule: Schedule) -> (Int, Int, Int) {
+pub fn outcome_of(schedule: Schedule) -> (Int, Int, Int) {
   outcome = schedule.outcome() else panic("the machine was disposed of")
   (outcome.book_value, outcome.gain, outcome.recapture)
 }

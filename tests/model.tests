@@ -1,6 +1,7 @@
 // Compares the package, as its users see it, with a plain model that walks through the recovery
 // period half a month at a time.
-import depreciation { Cents, Convention, Machine, Method, Percent, Quarter, Summary, TotalTooLarge }
+import depreciation { Cents, Convention, Machine, Method, Percent, Quarter, TotalTooLarge }
+import ./helpers { fleet, together, totals }
 
 // There are few years so that machines often share one. The periods are all that those years allow.
 type NearYear = Int where 2025 <= it <= 2027
@@ -122,19 +123,13 @@ fn machine_of(purchase: Purchase) -> Machine {
   machine.with_disposal(sale_year, sale_quarter, sale.proceeds)
 }
 
-fn fleet_of(purchases: [Purchase]) -> Map<Text, Machine> {
-  var machines = Map<Text, Machine>()
-  for index, purchase in purchases { machines["{index}"] = machine_of(purchase) }
-  machines
-}
-
 fn expect_agreement(purchases: [Purchase]) {
-  machines = fleet_of(purchases)
+  machines = fleet(purchases.map(machine_of))
 
   schedules = depreciation.schedules(machines)
   expect schedules.keys() == machines.keys()
   for index, purchase in purchases {
-    schedule = schedules["{index}"]
+    schedule = schedules["machine {index}"]
     convention = model_convention(purchases, purchase.year)
     expect schedule.convention == convention
     expect schedule.bonus() == model_bonus(purchase)
@@ -256,7 +251,7 @@ test "every percentage agrees with the model, whether the machine is kept or sol
 
 // Keeps each machine's account a year at a time, and adds one year's entries to the eight totals.
 fn model_totals(purchases: [Purchase], year: Int) -> [i128; 8] {
-  var totals: [i128; 8] = [0; 8]
+  var sums: [i128; 8] = [0; 8]
   for purchase in purchases {
     cost = i128(purchase.basis) + purchase.salvage
     amounts = Map.of_pairs(model_amounts(purchase, model_convention(purchases, purchase.year)))
@@ -277,15 +272,15 @@ fn model_totals(purchases: [Purchase], year: Int) -> [i128; 8] {
 
       if now < year { continue }
       entries = [opening, added, amount, removed, balance, proceeds, proceeds - removed, recapture]
-      for index, entry in entries { totals[index] += entry }
+      for index, entry in entries { sums[index] += entry }
     }
   }
 
-  totals
+  sums
 }
 
 fn expect_summaries_agree(purchases: [Purchase], years: [Int]) {
-  books = depreciation.schedules(fleet_of(purchases))
+  books = together(purchases.map(machine_of))
   for year in years {
     expected = model_totals(purchases, year)
     if expected.any(total => not Int.min_value() <= total <= Int.max_value()) {
@@ -293,28 +288,7 @@ fn expect_summaries_agree(purchases: [Purchase], years: [Int]) {
       continue
     }
 
-    Summary {
-      opening,
-      additions,
-      depreciation: amount,
-      disposed_of,
-      closing,
-      proceeds,
-      gain,
-      recapture,
-    } = depreciation.summary(books, year)
-
-    totals: [i128; 8] = [
-      opening,
-      additions,
-      amount,
-      disposed_of,
-      closing,
-      proceeds,
-      gain,
-      recapture,
-    ]
-    expect totals == expected
+    expect totals(books, year).map(total => i128(total)) == expected
   }
 }
 
