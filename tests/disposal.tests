@@ -1,6 +1,6 @@
-// Disposals and year-end summaries, as the package's users see them.
-import depreciation { InvalidDisposal, Machine, Schedule, TotalTooLarge, summary }
-import ./helpers { alone, baler, machine, outcome_of, together, totals, tractor }
+// Disposals and what they come to, as the package's users see them.
+import depreciation { InvalidDisposal, Schedule }
+import ./helpers { alone, baler, machine, outcome_of, together, tractor, with_planter_sold }
 
 test "a disposal is kept as it was given" {
   expect baler().disposal is none
@@ -87,15 +87,6 @@ test "a disposal after the recovery period leaves the amounts as they are" {
   expect schedule.amounts.values() == [416_667, 833_333, 833_333, 416_667]
 }
 
-// The schedules of a planter, a mower and a pump, of which the planter is sold.
-fn with_planter_sold(year: Int, quarter: Int) -> Map<Text, Schedule> {
-  together([
-    machine(cost: 60_000_00, quarter: 1).with_disposal(year, quarter, 55_000_00),
-    machine(cost: 30_000_00, quarter: 2),
-    machine(cost: 25_000_00, quarter: 4),
-  ])
-}
-
 test "a machine that comes and goes in one year gets 0, and is left out of that year's total" {
   schedules = with_planter_sold(2026, 3).values()
   expect schedules.all(schedule => schedule.convention == :mid_quarter)
@@ -143,92 +134,3 @@ test "the largest gain and the largest loss are exact" {
 }
 
 test "a kept machine has no outcome" { expect alone(baler()).outcome() is none }
-
-fn book_values(machine: Machine, years: [Int]) -> List<Int> {
-  schedule = alone(machine)
-  years.map(year => schedule.book_value_at_end_of(year))
-}
-
-test "the book value is 0 before a machine comes, and from the year that it goes" {
-  expect book_values(baler().with_disposal(2028, 1, 15_000_00), [2025, 2026, 2027, 2028, 2029])
-    == [0, 2_383_333, 1_550_000, 0, 0]
-  expect book_values(baler().with_disposal(2026, 4, 0), [2025, 2026, 2027]) == [0, 0, 0]
-}
-
-test "a machine stays on the books at its salvage value for as long as it's held" {
-  expect book_values(baler().with_disposal(2032, 3, 30_000_00), [2031, 2032]) == [300_000, 0]
-  expect book_values(baler(), [Int.min_value(), 2040, Int.max_value()]) == [0, 300_000, 300_000]
-}
-
-const all_zero: List<Int> = List.filled(8, 0)
-
-test "a summary adds up each machine's own figures, so a loss doesn't lessen a recapture" {
-  books = together([
-    baler().with_disposal(2029, 1, 5_000_00),
-    tractor().with_disposal(2029, 3, 40_000_00),
-    Machine.new(200_000_00, 20_000_00, 5, :straight_line, 2029, 2),
-  ])
-
-  expect totals(books, 2029)
-    == [6_571_259, 20_000_000, 3_262_130, 5_109_129, 18_200_000, 4_500_000, -609_129, 200_000]
-  expect totals(books, 2030) == [18_200_000, 0, 3_600_000, 0, 14_600_000, 0, 0, 0]
-  expect totals(books, 2025) == all_zero
-}
-
-test "a machine that comes and goes in one year is both added and disposed of" {
-  expect totals(with_planter_sold(2026, 3), 2026)
-    == [0, 11_500_000, 437_500, 6_000_000, 5_062_500, 5_500_000, -500_000, 0]
-}
-
-test "a sale after the recovery period is in its own year's summary" {
-  books = together([baler().with_disposal(2032, 3, 30_000_00)])
-  expect totals(books, 2031) == [300_000, 0, 0, 0, 300_000, 0, 0, 0]
-  expect totals(books, 2032) == [300_000, 0, 0, 300_000, 0, 3_000_000, 2_700_000, 2_500_000]
-  expect totals(books, 2033) == all_zero
-}
-
-test "with no machines, every total is 0" { expect totals(together([]), 2026) == all_zero }
-
-test "any year has a summary" {
-  books = together([baler()])
-  expect totals(books, each(Int.min_value(), 0)) == all_zero
-  expect totals(books, each(10_000, Int.max_value())) == [300_000, 0, 0, 0, 300_000, 0, 0, 0]
-}
-
-test "a schedule can end in 9999, and no later" {
-  books = together([machine(cost: 100, recovery_years: 1, year: 9998)])
-  expect books["machine 0"].amounts == Map.of_pairs([(9998, 50), (9999, 50)])
-  expect totals(books, 9999) == [50, 0, 50, 0, 0, 0, 0, 0]
-  expect machine(cost: 100, recovery_years: 1, year: 9999) fails :recovery_period_too_long
-}
-
-test "a total that's too large refuses only its own year's summary" {
-  costly = machine(cost: Int.max_value())
-  books = together([costly, costly])
-  expect books.values().map(schedule => schedule.accumulated_through(2031))
-    == [Int.max_value(), Int.max_value()]
-  expect summary(books, 2026) fails TotalTooLarge {}
-  expect totals(books, 2032) == all_zero
-
-  _ = summary(books, 2026) catch refusal {
-    expect "{refusal}" == "one of the year's totals is too large"
-    return
-  }
-}
-
-test "one cent too many in the proceeds is refused, and isn't lost" {
-  most = Int.max_value()
-  sold = machine(cost: 10, recovery_years: 1).with_disposal(2030, 1, most)
-  expect totals(together([sold]), 2030) == [0, 0, 0, 0, 0, most, most, 10]
-  expect summary(
-    together([sold, machine(cost: 10, recovery_years: 1).with_disposal(2030, 1, 1)]),
-    2030,
-  ) fails TotalTooLarge {}
-}
-
-test "a summary is given if its eight totals fit, even when opening plus additions doesn't" {
-  most = Int.max_value()
-  traded = Machine.new(most, most, 5, :straight_line, 2026, 1).with_disposal(2027, 1, 0)
-  bought = Machine.new(most, most, 5, :straight_line, 2027, 1)
-  expect totals(together([traded, bought]), 2027) == [most, most, 0, most, most, 0, -most, 0]
-}

@@ -26,6 +26,15 @@ pub fn fleet(machines: [Machine]) -> Map<Text, Machine> {
 pub fn together(machines: [Machine]) -> Map<Text, Schedule> { schedules(fleet(machines)) }
 pub fn alone(machine: Machine) -> Schedule { together([machine])["machine 0"] }
 
+// The schedules of a planter, a mower and a pump, of which the planter is sold.
+pub fn with_planter_sold(year: Int, quarter: Int) -> Map<Text, Schedule> {
+  together([
+    machine(cost: 60_000_00, quarter: 1).with_disposal(year, quarter, 55_000_00),
+    machine(cost: 30_000_00, quarter: 2),
+    machine(cost: 25_000_00, quarter: 4),
+  ])
+}
+
 // The book value at disposal, the gain and the recapture.
 pub fn outcome_of(schedule: Schedule) -> (Int, Int, Int) {
   outcome = schedule.outcome() else panic("the machine was disposed of")
