@@ -2,7 +2,9 @@
 # Callers copy the README's examples, so this runs them in a new program that has added the package.
 . test/support/new_program.sh
 
-for n in 1 2 3; do
+examples=$(grep -c '^```stet$' "$package/README.md")
+for n in $(seq "$examples"); do
+  # These take the nth block of Stet, and the indented lines after the nth "That prints:".
   awk -v n=$n '/^```/ { inside = ($0 == "```stet" && ++seen == n); next } inside' \
     "$package/README.md" > example$n.txt
   awk -v n=$n '/^That prints:/ { inside = (++seen == n); next } /^[^ ]/ { inside = 0 }
