@@ -28,6 +28,7 @@ fn Schedule.new(machine: Machine, convention: Convention) -> Schedule {
       held == expected_held_amount(machine, convention, booked_in, full) and 0 <= held <= full
     }
 
+    // The basis is all booked or still to come, apart from what a disposal has cut off.
     invariant {
       unbooked = if year == machine.year { remaining + bonus } else { remaining }
       accounted_for = maps.sum(amounts, amount => amount) + unbooked

@@ -66,7 +66,7 @@ test "a sale recaptures the bonus, whichever of the two is recorded first" {
   expect outcome_of(schedule) == (1_923_651, 2_076_349, 2_076_349)
 }
 
-test "a sale in the final year takes its share of what the bonus left, and changes no earlier year" {
+test "a final-year sale takes its share of what the bonus left, and changes no earlier year" {
   rig = machine(cost: 24_000_00, recovery_years: 3, quarter: 3).with_bonus(50)
   pump = machine(cost: 24_000_00, recovery_years: 3, quarter: 4)
   kept = together([rig, pump])
